@@ -79,7 +79,7 @@ fn can_flatten(hand: Fingers) -> Bool {
   not is_flat[1] and (not is_flat[2] or hand[3] is none)
 }
 
-// How hard a hand has to work, in points. An open C has about 20, and a barred F about 45.
+// How hard a hand has to work, in points. An open C has 12, and a barred F has 31.
 pub fn strain(hand: Fingers) -> Int {
   var points = 0
   var previous: (Int, Press)? = none
@@ -100,7 +100,7 @@ pub fn strain(hand: Fingers) -> Int {
 }
 
 fn pressing_strain(finger: Int, press: Press) -> Int {
-  if press.is_barre() { 14 + 6 * finger + press.last - press.first } else { [4, 4, 4, 7][finger] }
+  if press.is_barre() { 10 + 7 * finger + press.last - press.first } else { [4, 4, 4, 7][finger] }
 }
 
 // Fingers rest about a fret apart. They can bunch up more easily than they can stretch.

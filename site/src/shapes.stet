@@ -52,8 +52,9 @@ pub fn Shape.pitches(self, setup: Setup) -> List<Pitch> {
 // The lowest fret that has a finger on it.
 pub fn Shape.position(self) -> Fret? { @presses().map(press => press.fret).min() }
 
-// The shape as guitarists write it, such as "x 3 2 0 1 0". An open string is 0 even with a capo,
-// and the other frets are counted from the nut, as they're marked on the neck.
-pub fn Shape.tab(self) -> Text {
-  all_strings.map(string => if @is_muted[string] { "x" } else { "{@fret(string, 0)}" }).join(" ")
+// The shape as guitarists write it, such as "x 3 2 0 1 0". They count frets from the capo.
+pub fn Shape.tab(self, capo: Capo) -> Text {
+  all_strings
+    .map(string => if @is_muted[string] { "x" } else { "{@fret(string, capo) - capo}" })
+    .join(" ")
 }

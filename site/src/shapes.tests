@@ -1,10 +1,10 @@
 import ./samples { barred_f, open_c }
 
-expect open_c().tab() == "x 3 2 0 1 0"
+expect open_c().tab(0) == "x 3 2 0 1 0"
 expect open_c().pitches(Setup {}) == [48, 52, 55, 60, 64]
 
 test "a barre sounds only on the strings that have no finger above it" {
-  expect barred_f().tab() == "1 3 3 2 1 1"
+  expect barred_f().tab(0) == "1 3 3 2 1 1"
   expect barred_f().pitches(Setup {}) == [41, 48, 53, 57, 60, 65]
   expect barred_f().position() == 1
 }

@@ -1,0 +1,44 @@
+// Scores shapes in points, where fewer is better. The weights are a matter of taste. They're set so
+// that standard tuning gives the shapes in a chord book, and no rule depends on them.
+import ./chords { Chord }
+import ./fingering
+import ./setup { Setup, all_strings, string_count }
+import ./shapes { Shape }
+
+// What a shape costs by itself: how hard it is to hold, and how poor it sounds.
+pub fn effort(shape: Shape, chord: Chord, setup: Setup) -> Int {
+  fingering.strain(shape.fingers)
+    + height_cost(shape, setup)
+    + muting_cost(shape, chord)
+    + voicing_cost(shape, chord, setup)
+}
+
+// Open strings among notes that are far up the neck put the chord's notes out of order.
+fn height_cost(shape: Shape, setup: Setup) -> Int {
+  top = (shape.presses().map(press => press.fret).max() else return 0) - setup.capo
+  has_open_string = all_strings.any(
+    string => not shape.is_muted[string] and shape.fret(string, setup.capo) == setup.capo
+  )
+  3 * top + if has_open_string and top > 3 { 15 } else { 0 }
+}
+
+// A pick can easily miss the thick strings. The others have to be damped by the fretting hand.
+fn muting_cost(shape: Shape, chord: Chord) -> Int {
+  first = shape.is_muted.find_where(is_muted => not is_muted) else return 0
+  last = shape.is_muted.find_last_where(is_muted => not is_muted) else return 0
+  inner = shape.is_muted[first..last].count(is_muted => is_muted)
+  muted = shape.is_muted.count(is_muted => is_muted)
+
+  // A power chord is meant to be played on a few thick strings.
+  if chord.tones.size == 2 { return 6 * first + 36 * inner }
+  4 * muted * muted + 14 * (string_count - 1 - last) + 36 * inner
+}
+
+fn voicing_cost(shape: Shape, chord: Chord, setup: Setup) -> Int {
+  pitches = shape.pitches(setup)
+  bass = chord.bass else chord.root
+  is_inverted = pitches.min().map(pitch => pitch % 12) != bass.pitch_class()
+  left_out =
+    chord.tones.count(tone => not pitches.any(pitch => pitch % 12 == tone.note.pitch_class()))
+  (if is_inverted { 40 } else { 0 }) + 6 * left_out
+}
