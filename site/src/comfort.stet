@@ -3,7 +3,7 @@
 import ./chords { Chord }
 import ./fingering
 import ./setup { Setup, all_strings, string_count }
-import ./shapes { Shape }
+import ./shapes { Press, Shape }
 
 // What a shape costs by itself: how hard it is to hold, and how poor it sounds.
 pub fn effort(shape: Shape, chord: Chord, setup: Setup) -> Int {
@@ -41,4 +41,35 @@ fn voicing_cost(shape: Shape, chord: Chord, setup: Setup) -> Int {
   left_out =
     chord.tones.count(tone => not pitches.any(pitch => pitch % 12 == tone.note.pitch_class()))
   (if is_inverted { 40 } else { 0 }) + 6 * left_out
+}
+
+// What it costs to change from one shape to the next. The hand shifts along the neck, and each
+// finger of the new shape has to find its place.
+pub fn movement(from: Shape, to: Shape) -> Int {
+  var points = 6 * shift(from, to).abs()
+  for finger, held in to.fingers {
+    press = held else continue
+    points += match from.fingers[finger] {
+      some(before) => travel(before, press)
+      none => 2
+    }
+  }
+
+  points
+}
+
+// How many frets the hand moves toward the body. One that holds nothing is free to be anywhere.
+pub fn shift(from: Shape, to: Shape) -> Int {
+  (to.position() else return 0) - (from.position() else return 0)
+}
+
+// A finger that slides along its string guides the others, so it costs less than one that's lifted.
+fn travel(from: Press, to: Press) -> Int {
+  if from == to {
+    0
+  } else if from.first == to.first {
+    1
+  } else {
+    2 + (to.first - from.first).abs() / 2
+  }
 }
