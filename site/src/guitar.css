@@ -1,0 +1,29 @@
+.stage {
+  overflow: clip;
+  border-radius: 16px;
+  outline: none;
+  background: rgb(0 0 0 / 0.28);
+  box-shadow: 0 0 0 1px rgb(255 255 255 / 0.06), 0 18px 40px -20px black;
+  -webkit-user-select: none;
+  user-select: none;
+}
+
+.instrument { position: relative }
+.strings { position: absolute; inset: 0; width: 100%; will-change: transform }
+
+text { font-size: 16px; font-weight: 600; text-anchor: middle; dominant-baseline: central }
+
+.string { color: #e6e6e2 }
+.wound { color: #f0d09c }
+.wire { fill: none; stroke: currentColor; stroke-linejoin: round }
+.post { fill: #a39a89 }
+.open-note { fill: #cdb68c }
+.cross { stroke: var(--silent); stroke-width: 3; stroke-linecap: round }
+.pin { fill: var(--cream) }
+.note { fill: var(--ink) }
+
+.silent .wire { opacity: 0.35 }
+.silent .pin { fill: #43291b }
+.silent .note { fill: #cdb68c }
+
+.capo { fill: #17181c; stroke: #a7adb8; stroke-width: 3 }

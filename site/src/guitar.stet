@@ -1,0 +1,51 @@
+// The guitar, holding the current chord.
+import ./hand { Hand }
+import ./neck { nut_x, saddle_x, space_x, string_y }
+import ./notes
+import ./session
+import ./setup { StringIndex, all_strings }
+import ./woodwork { Woodwork }
+
+pub view Guitar() {
+  live capo = session.setup.capo
+  live holding = session.shape?.tab(@capo) else "no chord"
+
+  <div class="stage" id="guitar" tabindex="-1">
+    <div class="instrument">
+      <Woodwork/>
+      <svg
+        class="strings"
+        viewBox="0 0 {neck.width} {neck.height}"
+        role="img"
+        aria-label="A guitar, holding {@holding}"
+      >
+        for string in all_strings { <GuitarString string={string}/> }
+        if @capo > 0 {
+          <rect class="capo" x={space_x(@capo) - 11.0} y="54" width="26" height="242" rx="12"/>
+        }
+        <Hand shape={session.shape} capo={@capo}/>
+      </svg>
+    </div>
+  </div>
+}
+
+view GuitarString(string: StringIndex) {
+  live pitch = session.shape?.pitch(string, session.setup)
+  live note = if @pitch is some(pitch) { session.step?.chord?.spell(pitch % 12) } else { none }
+
+  <g
+    class="string"
+    class.wound={string < 4}
+    class.silent={@pitch is none}
+    transform="translate(0 {string_y(string)})"
+  >
+    <text class="open-note" x="26">{notes.usual_name(session.setup.tuning[string])}</text>
+    <circle class="post" cx="54" r="5"/>
+    <path class="wire" d="M 54 0 H {saddle_x + 24.0}" stroke-width={4.2 - 0.55 * F64(string)}/>
+    if @pitch is none {
+      <path class="cross" d="M {nut_x - 35.0} -7 l 14 14 m 0 -14 l -14 14"/>
+    }
+    <circle class="pin" cx={saddle_x + 38.0} r="15"/>
+    <text class="note" x={saddle_x + 38.0}>{@note else "×"}</text>
+  </g>
+}

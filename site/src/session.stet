@@ -1,0 +1,21 @@
+// The song that's being worked on, and the player's place in it.
+import ./line { names_in }
+import ./song { Song, arrange }
+
+pub var song = Song { line: "C G/B Am Em F C/G Dm7 G7" }
+var cursor = 0
+
+pub live setup = @song.setup
+live names = names_in(@song.line)
+pub live steps = arrange(@names, @setup, @song.pins)
+
+pub live place = min(@cursor, max(@steps.size - 1, 0))
+pub live step = @steps.get(@place)
+pub live shape = @step?.shape
+
+pub fn set_line(line: Str) {
+  @song.line = line
+
+  // If the line has shrunk, the place mustn't jump ahead when it grows again.
+  @cursor = @place
+}
