@@ -1,14 +1,19 @@
+import ./caption { Caption }
+import ./cards { Cards }
 import ./guitar { Guitar }
+import ./keys
 import ./session
 
 view Page() {
-  <main class="dark">
+  <main class="dark" on.keydown={keys.press(event)}>
     <header class="row">
       <h1>"Strum " <em>"Any"</em> " Chord"</h1>
       <p class="muted wide-only">"Type a song’s chords. It finds the fingerings, in any tuning."</p>
     </header>
     <ChordField/>
+    <Cards/>
     <Guitar/>
+    <Caption/>
   </main>
 }
 
@@ -17,6 +22,7 @@ view ChordField() {
     <label class="input">
       "Chords"
       <input
+        aria-label="Chords"
         value={session.song.line}
         on.input={session.set_line(value)}
         placeholder="Am F C G"
@@ -25,6 +31,7 @@ view ChordField() {
         autocapitalize="words"
         spellcheck="false"
       />
+      <small class="wide-only">"Press Enter when you’re ready to play"</small>
     </label>
   </form>
 }

@@ -1,4 +1,4 @@
-import test_tabs { css, open_tab }
+import test_tabs { BrowserTab, css, open_tab }
 
 with test_tabs
 
@@ -21,4 +21,66 @@ test "each finger is drawn on its string, before its fret" {
   expect tab.attribute(css(".finger.finger-1 rect"), "height") == "200"
   expect tab.attribute(css(".finger.finger-3 rect"), "height") == "30"
   expect tab.texts(css(".finger.lifted")) == ["2"]
+}
+
+fn caption(tab: BrowserTab) -> Text { tab.texts(css(".holding")).join("") }
+
+test "Space steps through the chords and round again, once the typing is done" {
+  tab = open_tab("/")
+  tab.type("Chords", "Am C7 G")
+  tab.press("space")
+  expect caption(tab) == "Am A · C · E"
+  tab.press("enter")
+  for expected in ["C7 C · E · B♭ (without G)", "G G · B · D", "Am A · C · E"] {
+    tab.press("space")
+    expect caption(tab) == expected
+  }
+
+  tab.press("shift+space")
+  expect tab.texts(css(".chord[aria-current]")) == ["G"]
+}
+
+test "Space takes one step, even if it's held, or a button was just clicked" {
+  tab = open_tab("/")
+  tab.type("Chords", "C G Am Em D")
+  tab.click("Next chord")
+  tab.press("space")
+  expect tab.texts(css("h2")) == ["Am"]
+  tab.click("C: x 3 2 0 1 0")
+  tab.key_down("space")
+  tab.key_repeat("space")
+  tab.key_up("space")
+  expect tab.texts(css("h2")) == ["G"]
+}
+
+test "a name that's unknown, and a chord with no shape, are marked" {
+  tab = open_tab("/")
+  tab.type("Chords", "H7 C13b9#9#11 C")
+  expect tab.texts(css(".chord.silent")) == ["H7 Unknown chord", "C13b9#9#11 No shape"]
+  expect caption(tab).contains("isn’t known") and tab.count(css(".finger.lifted")) == 4
+  tab.click("Next chord")
+  expect caption(tab).contains("No shape was found") and tab.count(css(".string.silent")) == 6
+}
+
+test "the place survives a line that shrinks, or is emptied" {
+  tab = open_tab("/")
+  tab.press("left")
+  tab.type("Chords", "")
+  expect tab.has_text(css(".cards"), "Type a few chords") and tab.is_disabled("Next chord")
+  tab.press("enter")
+  tab.press("space")
+  tab.type("Chords", "D G A")
+  expect tab.texts(css("h2")) == ["D"]
+}
+
+test "a diagram begins at the nut, or else says which fret it begins at" {
+  tab = open_tab("/")
+  tab.type("Chords", "C")
+  expect tab.count(css(".chord .nut")) == 1 and tab.count(css(".chord circle.mark")) == 2
+  expect tab.attribute(css(".chord .finger-3"), "x") == "24"
+  expect tab.attribute(css(".chord .finger-3"), "y") == "43"
+  tab.type("Chords", "C#m")
+  expect tab.texts(css(".first-fret")) == ["4"] and tab.count(css(".chord path.mark")) == 1
+  expect tab.attribute(css(".chord .finger-1"), "y") == "15"
+  expect tab.attribute(css(".chord .finger-1"), "width") == "54"
 }

@@ -19,3 +19,10 @@ pub fn set_line(line: Str) {
   // If the line has shrunk, the place mustn't jump ahead when it grows again.
   @cursor = @place
 }
+
+pub fn go_to(at: Int) { @cursor = at }
+
+// The line goes round, as a verse does.
+pub fn step_by(count: Int) {
+  if not @steps.is_empty() { go_to((@place + count).floor_mod(@steps.size)) }
+}

@@ -1,0 +1,17 @@
+.caption { display: flex; flex-wrap: wrap; align-items: center; gap: 0.5rem 1.5rem }
+.holding { display: flex; flex: 1 1 20rem; align-items: center; gap: 1rem; min-width: 0; min-height: 3rem }
+
+h2 {
+  flex: none;
+  max-width: 50%;
+  overflow: hidden;
+  font-size: 2.4rem;
+  line-height: 1.2;
+  color: var(--amber);
+  text-overflow: ellipsis;
+  white-space: nowrap;
+}
+
+h2.silent { color: var(--silent) }
+p { color: var(--cream); font-size: 0.95rem }
+kbd { border-color: rgb(0 0 0 / 0.3); background: rgb(0 0 0 / 0.1); color: inherit }

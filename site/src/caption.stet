@@ -1,0 +1,60 @@
+// Says what the guitar is holding, and has the buttons that step through the song.
+import icons { Icon }
+import ./chords { Chord }
+import ./session
+import ./setup { Setup }
+import ./shapes { Shape }
+import ./song { Step }
+
+pub view Caption() {
+  live is_stuck = session.steps.size < 2
+
+  <section class="caption" aria-label="Current chord">
+    <div class="holding" role="status">
+      if session.step is some(step) {
+        <h2 class.silent={step.shape is none}>{step.name}</h2>
+        <p>{describe(step, session.setup)}</p>
+      }
+    </div>
+    <div class="row">
+      <button
+        class="icon"
+        aria-label="Previous chord"
+        disabled={@is_stuck}
+        on.click={session.step_by(-1)}
+      >
+        <Icon name={icons.chevron_left}/>
+      </button>
+      <button
+        class="primary"
+        aria-label="Next chord"
+        disabled={@is_stuck}
+        on.click={session.step_by(1)}
+      >
+        "Next chord" <kbd class="wide-only">"Space"</kbd>
+      </button>
+    </div>
+  </section>
+}
+
+fn describe(step: Step, setup: Setup) -> Text {
+  chord = step.chord
+    else return "This name isn’t known, so it’s silent. Try one like Bb, F#m7, Dsus4 or C/G."
+  shape = step.shape else {
+    barres = if setup.allows_barres { "" } else { "barres, " }
+    return "No shape was found, so it’s silent. Try {barres}a wider reach, another tuning or a simpler chord."
+  }
+
+  describe_notes(shape, chord, setup)
+}
+
+fn describe_notes(shape: Shape, chord: Chord, setup: Setup) -> Text {
+  sounding = shape.pitches(setup).map(pitch => pitch % 12)
+  var played = List<Text>(), left_out = List<Text>()
+  for tone in chord.tones {
+    edit names = if sounding.has(tone.note.pitch_class()) { played } else { left_out }
+    names.push(tone.note.name())
+  }
+
+  played.join(" · ") + if left_out.is_empty() { "" } else { " (without {left_out.join(" or ")})" }
+}

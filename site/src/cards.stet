@@ -1,0 +1,45 @@
+// The line's chords, as a row of cards to step through.
+import icons { Icon }
+import ./diagram { Diagram }
+import ./session
+import ./song { Step }
+
+pub view Cards() {
+  task keep_current_in_view {
+    restart on session.place
+
+    Window.scroll_into_view("card-{session.place}")
+  }
+
+  if session.steps.is_empty() {
+    <p class="cards blank muted">
+      "Type a few chords above, such as Am F C G, and their shapes appear here."
+    </p>
+  } else {
+    <ol class="cards" aria-label="The song’s chords">
+      for at, step in session.steps key at {
+        <li id="card-{at}"><Card at={at} step={step}/></li>
+      }
+    </ol>
+  }
+}
+
+view Card(at: Int, step: Step) {
+  live capo = session.setup.capo
+  live trouble = if step.chord is none { "Unknown chord" } else { "No shape" }
+
+  <button
+    class="plain chord"
+    class.silent={step.shape is none}
+    aria-current={if at == session.place { "step" }}
+    aria-label="{step.name}: {step.shape?.tab(@capo) else @trouble}"
+    on.click={session.go_to(at)}
+  >
+    <strong>{step.name}</strong>
+    if step.shape is some(shape) {
+      <Diagram shape={shape} capo={@capo}/>
+    } else {
+      <span class="trouble"><Icon name={icons.volume_x}/>{@trouble}</span>
+    }
+  </button>
+}

@@ -1,0 +1,27 @@
+// What the keyboard does.
+import widgets/shortcuts { Command }
+import ./session
+
+type Action = next | previous | first
+
+const commands: List<Command<Action>> = [
+  Command { id: :next, label: "Next chord", keys: "space" },
+  Command { id: :next, label: "Next chord", keys: "right" },
+  Command { id: :previous, label: "Previous chord", keys: "shift+space" },
+  Command { id: :previous, label: "Previous chord", keys: "left" },
+  Command { id: :first, label: "First chord", keys: "home" },
+]
+
+var listener = shortcuts.Listener()
+
+// Space steps even while a button has the focus, as one does after it's been clicked. Enter still
+// presses the button.
+pub fn press(event: KeyEvent) {
+  chosen = @listener.press(event, commands) else return
+  if event.repeat { return }
+  match chosen {
+    :next => session.step_by(1)
+    :previous => session.step_by(-1)
+    :first => session.go_to(0)
+  }
+}
