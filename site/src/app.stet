@@ -3,6 +3,9 @@ import ./cards { Cards }
 import ./guitar { Guitar }
 import ./keys
 import ./session
+import ./speaker { Speaker, WebSpeaker }
+
+with Speaker = WebSpeaker {}
 
 view Page() {
   <main class="dark" on.keydown={keys.press(event)}>

@@ -84,3 +84,9 @@ test "a diagram begins at the nut, or else says which fret it begins at" {
   expect tab.attribute(css(".chord .finger-1"), "y") == "15"
   expect tab.attribute(css(".chord .finger-1"), "width") == "54"
 }
+
+test "the browser's own audio takes plucks, plucks again and damping" {
+  tab = open_tab("/")
+  for key in ["down", "up", "space", "down"] { tab.press(key) }
+  expect tab.texts(css("h2")) == ["G/B"]
+}

@@ -9,7 +9,7 @@
 }
 
 .instrument { position: relative }
-.strings { position: absolute; inset: 0; width: 100%; will-change: transform }
+.strings { position: absolute; inset: 0; width: 100%; cursor: pointer; touch-action: none; will-change: transform }
 
 text { font-size: 16px; font-weight: 600; text-anchor: middle; dominant-baseline: central }
 

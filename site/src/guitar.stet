@@ -4,6 +4,7 @@ import ./neck { nut_x, saddle_x, space_x, string_y }
 import ./notes
 import ./session
 import ./setup { StringIndex, all_strings }
+import ./strings
 import ./woodwork { Woodwork }
 
 pub view Guitar() {
@@ -18,6 +19,10 @@ pub view Guitar() {
         viewBox="0 0 {neck.width} {neck.height}"
         role="img"
         aria-label="A guitar, holding {@holding}"
+        on.pointerdown={strings.press(event)}
+        on.pointermove={strings.drag(event)}
+        on.pointerup={strings.lift(event)}
+        on.pointercancel={strings.cancel(event)}
       >
         for string in all_strings { <GuitarString string={string}/> }
         if @capo > 0 {

@@ -1,8 +1,9 @@
 // What the keyboard does.
 import widgets/shortcuts { Command }
 import ./session
+import ./strings
 
-type Action = next | previous | first
+type Action = next | previous | first | strum_down | strum_up
 
 const commands: List<Command<Action>> = [
   Command { id: :next, label: "Next chord", keys: "space" },
@@ -10,6 +11,8 @@ const commands: List<Command<Action>> = [
   Command { id: :previous, label: "Previous chord", keys: "shift+space" },
   Command { id: :previous, label: "Previous chord", keys: "left" },
   Command { id: :first, label: "First chord", keys: "home" },
+  Command { id: :strum_down, label: "Strum down", keys: "down" },
+  Command { id: :strum_up, label: "Strum up", keys: "up" },
 ]
 
 var listener = shortcuts.Listener()
@@ -23,5 +26,7 @@ pub fn press(event: KeyEvent) {
     :next => session.step_by(1)
     :previous => session.step_by(-1)
     :first => session.go_to(0)
+    :strum_down => strings.strum(:down)
+    :strum_up => strings.strum(:up)
   }
 }

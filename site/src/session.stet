@@ -1,5 +1,6 @@
 // The song that's being worked on, and the player's place in it.
 import ./line { names_in }
+import ./setup { all_strings }
 import ./song { Song, arrange }
 
 pub var song = Song { line: "C G/B Am Em F C/G Dm7 G7" }
@@ -12,6 +13,9 @@ pub live steps = arrange(@names, @setup, @song.pins)
 pub live place = min(@cursor, max(@steps.size - 1, 0))
 pub live step = @steps.get(@place)
 pub live shape = @step?.shape
+
+// What each string would sound if it were struck now.
+pub live pitches = all_strings.map(string => @shape?.pitch(string, @setup))
 
 pub fn set_line(line: Str) {
   @song.line = line

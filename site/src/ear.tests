@@ -1,0 +1,32 @@
+// A stand-in for the speaker, by which page tests hear what's played.
+import test_tabs { BrowserTab, open_tab }
+import ./notes { Pitch }
+import ./pick { Strike }
+import ./setup { StringIndex }
+import ./speaker { Speaker }
+
+pub data Ear {}
+
+pub Ear is Speaker {
+  fn wake(self) {}
+  fn pluck(self, _pitch: Pitch, _strike: Strike) {}
+  fn damp(self, _string: StringIndex) {}
+}
+
+// Every note so far, such as "A2 E3".
+pub fn heard() -> Text {
+  Speaker.pluck.calls
+    .map(call => "{notes.usual_name(call.args.pitch)}{notes.octave(call.args.pitch)}")
+    .join(" ")
+}
+
+pub fn strikes() -> List<Strike> { Speaker.pluck.calls.map(call => call.args.strike) }
+
+pub fn damped() -> List<Int> { Speaker.damp.calls.map(call => Int(call.args.string)) }
+
+pub fn open_song(line: Str) -> BrowserTab {
+  tab = open_tab("/")
+  tab.type("Chords", line)
+  tab.press("enter")
+  tab
+}

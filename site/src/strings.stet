@@ -1,0 +1,78 @@
+// What the strings are doing. All of the page's sound starts in `play`.
+import ./neck
+import ./notes { Pitch }
+import ./pick { Pick, Strike }
+import ./session
+import ./setup { all_strings, string_count }
+import ./speaker { Speaker }
+import ./synth { Direction }
+
+// A string's latest pluck.
+pub data Ring { pitch: Pitch }
+
+pub var rings: [Ring?; string_count] = [none; string_count]
+
+// Each pointer that's down is a pick, so several fingers can pluck at once.
+var picks = Map<Int, Pick>()
+
+fn play(strikes: [Strike]) {
+  Speaker.wake()
+  damp_changed_strings()
+  for strike in strikes {
+    pitch = session.pitches[strike.string] else continue
+    Speaker.pluck(pitch, strike)
+    @rings[strike.string] = Ring { pitch }
+  }
+}
+
+// A note rings on into the next chord only if the new shape has that same note on that string.
+fn damp_changed_strings() {
+  for string in all_strings {
+    if @rings[string] is some(ring) and session.pitches[string] != ring.pitch {
+      Speaker.damp(string)
+      @rings[string] = none
+    }
+  }
+}
+
+task follow_the_hand {
+  restart on session.pitches
+
+  damp_changed_strings()
+}
+
+// Strums the strings that the shape sounds, at a speed in strings a second.
+pub fn strum(direction: Direction, speed: F64 = 55.0) {
+  play(
+    pick.sweep(all_strings.filter(string => session.pitches[string] is not none), direction, speed)
+  )
+}
+
+pub fn press(event: PointerEvent) {
+  if event.button != 0 { return }
+  Speaker.wake()
+  @picks[event.id] = Pick { y: drawing_y(event), time: event.time_stamp }
+}
+
+pub fn drag(event: PointerEvent) {
+  var held = @picks.get(event.id) else return
+  strikes = held.move_to(drawing_y(event), event.time_stamp)
+  @picks[event.id] = held
+  play(strikes)
+}
+
+pub fn lift(event: PointerEvent) {
+  if @picks.swap_remove(event.id) is some(held) { play(held.lift()) }
+}
+
+pub fn cancel(event: PointerEvent) { _ = @picks.swap_remove(event.id) }
+
+// A button that's let go in another window may never be reported.
+task drop_picks {
+  loop {
+    await Window.wait_for(["blur"])
+    @picks = Map()
+  }
+}
+
+fn drawing_y(event: PointerEvent) -> F64 { event.y * neck.width / event.width }

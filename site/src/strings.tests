@@ -1,0 +1,82 @@
+import test_tabs { BrowserTab, css, open_tab, wait }
+import ./ear { Ear, damped, heard, open_song, strikes }
+
+with test_tabs, Speaker = Ear {}
+
+// Drags over the sound hole in ten moves, with a pause before each.
+fn stroke(tab: BrowserTab, from: F64, to: F64, pause: Duration = 10ms) {
+  tab.point_at(css(".strings"), 1030.0, from)
+  tab.pointer_down()
+  for move in 1..=10 {
+    wait(pause)
+    tab.point_at(css(".strings"), 1030.0, from + (to - from) * F64(move) / 10.0)
+  }
+
+  tab.pointer_up()
+}
+
+test "a downstroke begins in the bass, an upstroke ends there, and both skip muted strings" {
+  tab = open_song("D")
+  stroke(tab, 50.0, 300.0)
+  stroke(tab, 300.0, 50.0)
+  expect heard() == "D3 A3 D4 F♯4 F♯4 D4 A3 D3"
+  expect strikes()[3].attack.direction == :down and strikes()[4].attack.direction == :up
+}
+
+test "a faster stroke is harder" {
+  tab = open_song("D")
+  stroke(tab, 50.0, 300.0, pause: 80ms)
+  stroke(tab, 50.0, 300.0, pause: 8ms)
+  expect strikes()[0].attack.force < 0.2 and strikes()[4].attack.force > 0.8
+}
+
+test "a click plucks one string, and takes the keys from the chord field" {
+  tab = open_tab("/")
+  tab.type("Chords", "Am G")
+  tab.point_at(css(".strings"), 500.0, 220.0)
+  tab.pointer_down()
+  tab.pointer_up()
+  tab.point_at(css(".strings"), 500.0, 60.0)
+  expect heard() == "C4"
+  tab.press("space")
+  expect tab.texts(css("h2")) == ["G"]
+}
+
+test "two fingers pluck separately, and an interrupted touch plucks nothing" {
+  tab = open_song("Em")
+  tab.finger_down(css(".strings"), 900.0, 90.0, finger: 1)
+  tab.finger_down(css(".strings"), 1000.0, 280.0, finger: 2)
+  tab.finger_move(css(".strings"), 1000.0, 210.0, finger: 2)
+  tab.finger_up(finger: 1)
+  tab.finger_up(finger: 2)
+  tab.finger_down(css(".strings"), 900.0, 158.0)
+  tab.cancel_touch()
+  expect heard() == "E4 B3 E2"
+}
+
+test "the arrow keys strum" {
+  tab = open_song("Am Dm")
+  for key in ["down", "space", "up"] { tab.press(key) }
+  expect heard() == "A2 E3 A3 C4 E4 F4 D4 A3 D3"
+}
+
+test "a change of chord stops the strings whose notes change" {
+  tab = open_song("C Am")
+  for key in ["down", "space"] { tab.press(key) }
+  expect damped() == [1, 3]
+}
+
+test "a chord with no shape stops every string, and can't be played" {
+  tab = open_song("E {each("C13b9#9#11", "H")}")
+  for key in ["down", "space", "down"] { tab.press(key) }
+  stroke(tab, 50.0, 300.0)
+  expect heard() == "E2 B2 E3 A♭3 B3 E4"
+  expect damped() == [0, 1, 2, 3, 4, 5]
+}
+
+test "so does deleting the chord" {
+  tab = open_song("D")
+  tab.press("down")
+  tab.type("Chords", "")
+  expect damped() == [2, 3, 4, 5]
+}
