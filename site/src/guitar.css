@@ -1,4 +1,5 @@
 .stage {
+  position: relative;
   overflow: clip;
   border-radius: 16px;
   outline: none;
@@ -16,6 +17,8 @@ text { font-size: 16px; font-weight: 600; text-anchor: middle; dominant-baseline
 .string { color: #e6e6e2 }
 .wound { color: #f0d09c }
 .wire { fill: none; stroke: currentColor; stroke-linejoin: round }
+.blur { fill: currentColor; opacity: 0.22 }
+.glow { fill: var(--amber); opacity: 0.6 }
 .post { fill: #a39a89 }
 .open-note { fill: #cdb68c }
 .cross { stroke: var(--silent); stroke-width: 3; stroke-linecap: round }
@@ -27,3 +30,21 @@ text { font-size: 16px; font-weight: 600; text-anchor: middle; dominant-baseline
 .silent .note { fill: #cdb68c }
 
 .capo { fill: #17181c; stroke: #a7adb8; stroke-width: 3 }
+
+.hint {
+  position: absolute;
+  bottom: 3%;
+  left: 73.5%;
+  translate: -50%;
+  display: flex;
+  align-items: center;
+  gap: 0.4rem;
+  padding: 0.35rem 0.9rem;
+  border-radius: 2rem;
+  background: var(--cream);
+  box-shadow: 0 4px 14px rgb(0 0 0 / 0.5);
+  color: var(--ink);
+  font-weight: 600;
+  white-space: nowrap;
+  pointer-events: none;
+}

@@ -1,4 +1,5 @@
 // The guitar, holding the current chord.
+import icons { Icon }
 import ./hand { Hand }
 import ./neck { nut_x, saddle_x, space_x, string_y }
 import ./notes
@@ -31,11 +32,18 @@ pub view Guitar() {
         <Hand shape={session.shape} capo={@capo}/>
       </svg>
     </div>
+    if not strings.has_played and session.shape is not none {
+      <p class="hint"><Icon name={icons.move_vertical}/>"Drag across the strings to strum"</p>
+    }
   </div>
 }
 
 view GuitarString(string: StringIndex) {
-  live pitch = session.shape?.pitch(string, session.setup)
+  live pitch = session.pitches[string]
+  live ring = strings.rings[string]
+  live energy = @ring?.energy() else 0.0
+  live stop_x = neck.fret_x(session.shape?.fret(string, session.setup.capo) else 0)
+  live wave = if @ring is some(ring) and @energy > 0.0 { ring.wave(@stop_x) } else { "" }
   live note = if @pitch is some(pitch) { session.step?.chord?.spell(pitch % 12) } else { none }
 
   <g
@@ -46,7 +54,15 @@ view GuitarString(string: StringIndex) {
   >
     <text class="open-note" x="26">{notes.usual_name(session.setup.tuning[string])}</text>
     <circle class="post" cx="54" r="5"/>
-    <path class="wire" d="M 54 0 H {saddle_x + 24.0}" stroke-width={4.2 - 0.55 * F64(string)}/>
+    if @ring is some(ring) and @energy > 0.0 {
+      <path class="blur" d={ring.blur(@stop_x)}/>
+      <circle class="glow" cx={saddle_x + 38.0} r={15.0 + 7.0 * @energy}/>
+    }
+    <path
+      class="wire"
+      d="M 54 0 {@wave} H {saddle_x + 24.0}"
+      stroke-width={4.2 - 0.55 * F64(string)}
+    />
     if @pitch is none {
       <path class="cross" d="M {nut_x - 35.0} -7 l 14 14 m 0 -14 l -14 14"/>
     }

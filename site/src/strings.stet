@@ -1,16 +1,14 @@
 // What the strings are doing. All of the page's sound starts in `play`.
 import ./neck
-import ./notes { Pitch }
 import ./pick { Pick, Strike }
 import ./session
 import ./setup { all_strings, string_count }
+import ./shiver { Ring }
 import ./speaker { Speaker }
 import ./synth { Direction }
 
-// A string's latest pluck.
-pub data Ring { pitch: Pitch }
-
 pub var rings: [Ring?; string_count] = [none; string_count]
+pub var has_played = false
 
 // Each pointer that's down is a pick, so several fingers can pluck at once.
 var picks = Map<Int, Pick>()
@@ -21,7 +19,8 @@ fn play(strikes: [Strike]) {
   for strike in strikes {
     pitch = session.pitches[strike.string] else continue
     Speaker.pluck(pitch, strike)
-    @rings[strike.string] = Ring { pitch }
+    @rings[strike.string] = Ring { pitch, force: strike.attack.force, age: -strike.delay }
+    @has_played = true
   }
 }
 
@@ -39,6 +38,20 @@ task follow_the_hand {
   restart on session.pitches
 
   damp_changed_strings()
+}
+
+task age_rings {
+  run while @rings.any(latest => latest is some(ring) and not ring.is_over())
+
+  var last_frame = await Window.next_frame()
+  loop {
+    now = await Window.next_frame()
+    for edit latest in @rings {
+      if edit latest is some(ring) { ring.age += (now - last_frame) / 1000.0 }
+    }
+
+    last_frame = now
+  }
 }
 
 // Strums the strings that the shape sounds, at a speed in strings a second.

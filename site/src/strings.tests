@@ -80,3 +80,30 @@ test "so does deleting the chord" {
   tab.type("Chords", "")
   expect damped() == [2, 3, 4, 5]
 }
+
+fn wire(tab: BrowserTab, string: Int) -> Text {
+  tab.attribute(css(".string:nth-child({string + 1}) .wire"), "d") else panic("a wire has a path")
+}
+
+test "a struck string shivers from its fret to the bridge, and comes to rest" {
+  tab = open_song("C")
+  at_rest = wire(tab, 1)
+  expect tab.is_visible("Drag across the strings to strum")
+  tab.press("down")
+  wait(200ms)
+  expect tab.count(css(".blur")) == 5 and not tab.is_visible("Drag across the strings to strum")
+  shivering = wire(tab, 1)
+  expect shivering.starts_with("M 54 0 L 298 ") and wire(tab, 0) == at_rest
+  wait(50ms)
+  expect wire(tab, 1) != shivering
+  wait(3s)
+  expect tab.count(css(".blur")) == 0 and wire(tab, 1) == at_rest
+}
+
+test "a string that's damped stops shivering" {
+  tab = open_song("C Am")
+  tab.press("down")
+  wait(200ms)
+  tab.press("space")
+  expect tab.count(css(".blur")) == 3
+}
