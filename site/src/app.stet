@@ -3,6 +3,7 @@ import ./cards { Cards }
 import ./guitar { Guitar }
 import ./keys
 import ./session
+import ./settings { Settings }
 import ./speaker { Speaker, WebSpeaker }
 
 with Speaker = WebSpeaker {}
@@ -17,6 +18,7 @@ view Page() {
     <Cards/>
     <Guitar/>
     <Caption/>
+    <Settings/>
   </main>
 }
 

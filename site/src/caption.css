@@ -5,8 +5,8 @@ h2 {
   flex: none;
   max-width: 50%;
   overflow: hidden;
-  font-size: 2.4rem;
-  line-height: 1.2;
+  margin: 0;
+  font: 600 2.4rem / 1.2 var(--font-heading);
   color: var(--amber);
   text-overflow: ellipsis;
   white-space: nowrap;

@@ -1,4 +1,5 @@
 // What the keyboard does.
+import page
 import widgets/shortcuts { Command }
 import ./session
 import ./strings
@@ -20,6 +21,7 @@ var listener = shortcuts.Listener()
 // Space steps even while a button has the focus, as one does after it's been clicked. Enter still
 // presses the button.
 pub fn press(event: KeyEvent) {
+  if page.exists(".floating-panel:focus-within") { return }  // An open menu has its own keys.
   chosen = @listener.press(event, commands) else return
   if event.repeat { return }
   match chosen {

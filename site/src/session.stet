@@ -1,6 +1,6 @@
 // The song that's being worked on, and the player's place in it.
 import ./line { names_in }
-import ./setup { all_strings }
+import ./setup { Setup, all_strings }
 import ./song { Song, arrange }
 
 pub var song = Song { line: "C G/B Am Em F C/G Dm7 G7" }
@@ -30,3 +30,5 @@ pub fn go_to(at: Int) { @cursor = at }
 pub fn step_by(count: Int) {
   if not @steps.is_empty() { go_to((@place + count).floor_mod(@steps.size)) }
 }
+
+pub fn set_setup(changed: Setup) { @song.setup = changed }

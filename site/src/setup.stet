@@ -28,3 +28,8 @@ pub data Setup {
 }
 
 pub Setup is Json
+
+pub fn Setup.retuned(take self, string: StringIndex, pitch: OpenPitch) -> Setup {
+  @tuning[string] = pitch
+  self
+}
