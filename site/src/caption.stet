@@ -1,5 +1,6 @@
 // Says what the guitar is holding, and has the buttons that step through the song.
 import icons { Icon }
+import ./alternatives { Alternatives }
 import ./chords { Chord }
 import ./session
 import ./setup { Setup }
@@ -7,6 +8,7 @@ import ./shapes { Shape }
 import ./song { Step }
 
 pub view Caption() {
+  var is_choosing = false
   live is_stuck = session.steps.size < 2
 
   <section class="caption" aria-label="Current chord">
@@ -17,6 +19,9 @@ pub view Caption() {
       }
     </div>
     <div class="row">
+      <button class="ghost" disabled={session.shape is none} on.click={@is_choosing = true}>
+        <Icon name={icons.hand}/>"Other shapes"
+      </button>
       <button
         class="icon"
         aria-label="Previous chord"
@@ -35,6 +40,9 @@ pub view Caption() {
       </button>
     </div>
   </section>
+  if @is_choosing and session.step is some(step) and step.chord is some(chord) {
+    <Alternatives name={step.name} chord={chord} on.close={@is_choosing = false}/>
+  }
 }
 
 fn describe(step: Step, setup: Setup) -> Text {

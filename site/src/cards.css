@@ -50,3 +50,4 @@ strong {
 
 .trouble { display: grid; place-content: center; justify-items: center; gap: 0.3rem; height: 4.5rem; font-size: 0.75rem }
 .trouble :global(svg) { width: 1.5rem; height: 1.5rem }
+.pinned { position: absolute; top: 0.3rem; right: 0.3rem; rotate: 35deg }

@@ -36,6 +36,7 @@ view Card(at: Int, step: Step) {
     on.click={session.go_to(at)}
   >
     <strong>{step.name}</strong>
+    if session.song.is_pinned(step) { <span class="pinned"><Icon name={icons.pin}/></span> }
     if step.shape is some(shape) {
       <Diagram shape={shape} capo={@capo}/>
     } else {

@@ -32,3 +32,10 @@ pub fn step_by(count: Int) {
 }
 
 pub fn set_setup(changed: Setup) { @song.setup = changed }
+
+pub fn set_pin(name: Str, tab: Text?) {
+  match tab {
+    some(chosen) => @song.pins[name] = chosen
+    none => _ = @song.pins.swap_remove(name)
+  }
+}

@@ -17,6 +17,10 @@ pub Song is Json
 // A step has no chord if its name can't be read. Without a shape it's silent.
 pub data Step { name: Text, chord: Chord?, shape: Shape? }
 
+pub fn Song.is_pinned(self, step: Step) -> Bool {
+  step.shape is some(shape) and @pins.get(step.name) == shape.tab(@setup.capo)
+}
+
 // A step's shape keeps the rules for the chord that it names. It's silent only if none was found.
 spec fn is_faithful(step: Step, setup: Setup) -> Bool {
   chord = chords.parse(step.name) else return step.chord is none and step.shape is none

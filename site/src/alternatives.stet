@@ -1,0 +1,41 @@
+// Lets the player overrule the choice of shape for a chord.
+import widgets/dialog
+import ./chords { Chord }
+import ./diagram { Diagram }
+import ./search
+import ./session
+import ./strings
+
+pub view Alternatives(name: Str, chord: Chord, on.close) {
+  live capo = session.setup.capo
+
+  fn choose(tab: Text?) {
+    session.set_pin(name, tab)
+    strings.strum(:down, speed: 25.0)
+    on.close()
+  }
+
+  <dialog.Dialog class="alternatives" aria-label="Shapes for {name}" on.close={on.close()}>
+    <h2>"Shapes for {name}"</h2>
+    <p class="muted">
+      "The most comfortable come first. Pin one, and it’s used for every {name}, with the other chords fitted around it."
+    </p>
+    <div class="choices">
+      for at, candidate in search.candidates(chord, session.setup) key at {
+        tab = candidate.shape.tab(@capo)
+        <button
+          class="plain choice"
+          aria-pressed={session.shape == candidate.shape}
+          on.click={choose(tab)}
+        >
+          <Diagram shape={candidate.shape} capo={@capo}/>
+          <small>{tab}</small>
+        </button>
+      }
+    </div>
+    <footer>
+      if session.song.pins.has(name) { <button on.click={choose(none)}>"Unpin"</button> }
+      <button on.click={on.close()}>"Close"</button>
+    </footer>
+  </dialog.Dialog>
+}

@@ -1,0 +1,29 @@
+import test_tabs { css }
+import ./ear { Ear, heard, open_song }
+import ./speaker { Speaker }
+
+with test_tabs, Speaker = Ear {}
+
+test "a pinned shape is played, used for each of its chords, and followed by their neighbors" {
+  tab = open_song("Am Dm Am")
+  tab.click("Other shapes")
+  expect tab.texts(css(".choice[aria-pressed=true]")) == ["x 0 2 2 1 0"]
+  tab.click("5 7 7 5 5 5")
+  expect heard() == "A2 E3 A3 C4 E4 A4"
+  expect tab.count("Am: 5 7 7 5 5 5") == 2 and tab.is_visible("Dm: x 5 7 7 6 5")
+  expect tab.count(css(".pinned")) == 2
+
+  tab.click("Other shapes")
+  tab.click("Unpin")
+  expect tab.is_visible("Dm: x x 0 2 3 1") and tab.count(css(".pinned")) == 0
+}
+
+test "a pin is set aside while it would break a rule" {
+  tab = open_song("Am")
+  tab.click("Other shapes")
+  tab.click("5 7 7 5 5 5")
+  tab.click("Barres")
+  expect tab.is_visible("Am: x 0 2 2 1 0") and tab.count(css(".pinned")) == 0
+  tab.click("Barres")
+  expect tab.is_visible("Am: 5 7 7 5 5 5")
+}
