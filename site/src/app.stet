@@ -1,3 +1,4 @@
+import widgets/toasts
 import ./caption { Caption }
 import ./cards { Cards }
 import ./guitar { Guitar }
@@ -5,6 +6,7 @@ import ./keys
 import ./session
 import ./settings { Settings }
 import ./speaker { Speaker, WebSpeaker }
+import ./toolbar { Toolbar }
 
 with Speaker = WebSpeaker {}
 
@@ -13,12 +15,14 @@ view Page() {
     <header class="row">
       <h1>"Strum " <em>"Any"</em> " Chord"</h1>
       <p class="muted wide-only">"Type a song’s chords. It finds the fingerings, in any tuning."</p>
+      <Toolbar/>
     </header>
     <ChordField/>
     <Cards/>
     <Guitar/>
     <Caption/>
     <Settings/>
+    <toasts.ToastList/>
   </main>
 }
 

@@ -1,11 +1,15 @@
 // The song that's being worked on, and the player's place in it.
+import storage
 import ./line { names_in }
 import ./setup { Setup, all_strings }
 import ./song { Song, arrange }
+import ./songbook { Songbook }
 
-pub var song = Song { line: "C G/B Am Em F C/G Dm7 G7" }
+live book = storage.slot("songbook", Songbook {})
 var cursor = 0
 
+pub live song = @book.value.current
+pub live earlier_songs = @book.value.earlier
 pub live setup = @song.setup
 live names = names_in(@song.line)
 pub live steps = arrange(@names, @setup, @song.pins)
@@ -18,7 +22,7 @@ pub live shape = @step?.shape
 pub live pitches = all_strings.map(string => @shape?.pitch(string, @setup))
 
 pub fn set_line(line: Str) {
-  @song.line = line
+  @book.change(it => it.current.line = line)
 
   // If the line has shrunk, the place mustn't jump ahead when it grows again.
   @cursor = @place
@@ -31,11 +35,16 @@ pub fn step_by(count: Int) {
   if not @steps.is_empty() { go_to((@place + count).floor_mod(@steps.size)) }
 }
 
-pub fn set_setup(changed: Setup) { @song.setup = changed }
+pub fn set_setup(changed: Setup) { @book.change(it => it.current.setup = changed) }
 
 pub fn set_pin(name: Str, tab: Text?) {
-  match tab {
-    some(chosen) => @song.pins[name] = chosen
-    none => _ = @song.pins.swap_remove(name)
-  }
+  @book.change(it => match tab {
+    some(chosen) => it.current.pins[name] = chosen
+    none => _ = it.current.pins.swap_remove(name)
+  })
+}
+
+pub fn open(other: Song) {
+  @book.change(it => it.open(other))
+  go_to(0)
 }

@@ -1,0 +1,36 @@
+// What the browser keeps: the song that's open, and those that were put aside to open another.
+import json { Json }
+import ./setup { Setup }
+import ./song { Song }
+import ./tunings { NamedTuning }
+
+const most_earlier_songs = 8
+
+pub table Example | title: Str     | line: Str                                | tuning: NamedTuning {
+  walking         | "Walking down" | "C G/B Am Em F C/G Dm7 G7"               | :standard
+  campfire        | "Campfire"     | "G D Em C G Dsus4 D G"                   | :standard
+  lounge          | "Late set"     | "Dm9 G13 Cmaj9 A7#5 Fm7 Bb7 Ebmaj7 G7b9" | :standard
+  mist            | "Morning mist" | "Dsus2 Cadd9 G/B Gm/Bb Dsus4 D"          | :dadgad
+  porch           | "Back porch"   | "G C G G7 C Cm G D7"                     | :open_g
+  garage          | "Garage"       | "D5 F5 G5 D5 Bb5 C5"                     | :drop_d
+}
+
+pub fn Example.song(self) -> Song {
+  Song { line: @line, setup: Setup { tuning: @tuning.pitches } }
+}
+
+// `earlier` has the latest first.
+pub data Songbook { current: Song = Example.walking.song(), earlier: List<Song> = [] }
+
+pub Songbook is Json
+
+// Opening an example or a link mustn't cost someone the song that they were writing.
+pub fn Songbook.open(edit self, song: Song) {
+  leaving = replace(edit @current, song)
+  @earlier.retain(other => other != song and other != leaving)
+  is_example = Example.all.any(example => example.song() == leaving)
+  if leaving != song and not is_example and not leaving.line.is_blank() {
+    @earlier.insert(0, leaving)
+    @earlier.truncate(most_earlier_songs)
+  }
+}

@@ -1,0 +1,37 @@
+// The buttons at the top of the page.
+import icons { Icon }
+import widgets/menus
+import ./links
+import ./session
+import ./song { Song }
+import ./songbook { Example }
+import ./tunings
+
+pub view Toolbar() {
+  <div class="toolbar">
+    <menus.Menu class="ghost" aria-label="Songs">
+      view label() {
+        <Icon name={icons.list_music}/><span class="wide-only">"Songs"</span>
+      }
+      for example in Example.all { <SongItem title={example.title} song={example.song()}/> }
+      if not session.earlier_songs.is_empty() { <hr/> <p class="muted">"Your earlier songs"</p> }
+      for at, song in session.earlier_songs key at { <SongItem title={song.line} song={song}/> }
+    </menus.Menu>
+    <button class="ghost" aria-label="Copy link" on.click={links.copy_link()}>
+      <Icon name={icons.link}/><span class="wide-only">"Copy link"</span>
+    </button>
+  </div>
+}
+
+view SongItem(title: Str, song: Song) {
+  <menus.MenuItem
+    aria-label={title}
+    on.click={
+      session.open(song)
+      Window.focus("guitar")
+    }
+  >
+    <span class="title">{title}</span>
+    <small class="muted">{tunings.title_of(song.setup.tuning)}</small>
+  </menus.MenuItem>
+}

@@ -1,0 +1,56 @@
+import codec
+import test_tabs { css, open_tab }
+import ./ear { open_song }
+
+with test_tabs
+
+test "a song and its tuning outlast a reload, and follow into another tab" {
+  tab = open_song("Am F")
+  other = open_tab("/")
+  for _ in 0..2 { tab.click("Tune string 6 down") }
+  tab.reload()
+  for showing in [tab, other] {
+    expect showing.value("Chords") == "Am F" and showing.is_visible("Tuning: Drop D")
+  }
+}
+
+test "the page still works when nothing can be saved" {
+  tab = open_tab("/")
+  tab.set_storage_full(true)
+  tab.type("Chords", "Am F")
+  for _ in 0..2 { tab.click("Tune string 6 down") }
+  expect tab.texts(css(".chord strong")) == ["Am", "F"] and tab.is_visible("Tuning: Drop D")
+}
+
+test "every example can be played, and the song that it replaced can be had back" {
+  tab = open_song("Am F")
+  tab.click("Raise the capo")
+  for example in Example.all {
+    tab.click("Songs")
+    tab.click(example.title)
+    expect tab.value("Chords") == example.line and tab.count(css(".chord.silent")) == 0
+    expect tab.is_visible("Tuning: {example.tuning.title}")
+  }
+
+  tab.click("Songs")
+  tab.click("Am F")
+  expect tab.value("Chords") == "Am F" and tab.is_visible("Fret 1")
+}
+
+test "a link carries the song to a friend, and opens only once" {
+  tab = open_song("F♯m D/F#")
+  for _ in 0..2 { tab.click("Tune string 6 down") }
+  tab.click("Copy link")
+  (_, fragment) = (tab.copied() else "").cut('#')
+  friend = open_tab("/#{fragment else ""}", browser: "friend")
+  expect friend.value("Chords") == "F♯m D/F#" and friend.is_visible("Tuning: Drop D")
+  friend.type("Chords", "E")
+  friend.reload()
+  expect friend.value("Chords") == "E"
+}
+
+test "a damaged link changes nothing" {
+  tab = open_song("Am F")
+  tab.visit("/#{each("nonsense", codec.base64(`{"line":"C","setup":{"reach":40}}`))}")
+  expect tab.value("Chords") == "Am F" and tab.has_text(css(".toast"), "damaged")
+}
