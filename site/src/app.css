@@ -1,4 +1,4 @@
-h1 { font-size: 1.7rem; font-weight: 600; color: var(--cream) }
+h1 { font-size: clamp(1.3rem, 5.5vw, 1.7rem); font-weight: 600; color: var(--cream) }
 h1 em { color: var(--amber) }
 
 form { max-width: none }

@@ -90,3 +90,23 @@ test "the browser's own audio takes plucks, plucks again and damping" {
   for key in ["down", "up", "space", "down"] { tab.press(key) }
   expect tab.texts(css("h2")) == ["G/B"]
 }
+
+test "the help's examples are all chords that can be played" {
+  tab = open_tab("/")
+  tab.press("?")
+  examples = tab.texts(css("dialog strong"))[0]
+  tab.click("Close")
+  tab.type("Chords", examples)
+  expect tab.count(css(".chord")) == 12 and tab.count(css(".chord.silent")) == 0
+}
+
+test "a phone shows the current card and every finger, even far up the neck" {
+  tab = open_tab("/")
+  tab.resize(360, 740)
+  for _ in 0..8 { tab.press_in("Raise the capo", "enter") }
+  tab.press("left")
+  expect not tab.overflows_horizontally(css("html"))
+  for box in tab.bounding_boxes(css(".finger:not(.lifted), .chord[aria-current]")) {
+    expect 0.0 <= box.x and box.x + box.width <= 360.0
+  }
+}

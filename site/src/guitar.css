@@ -48,3 +48,12 @@ text { font-size: 16px; font-weight: 600; text-anchor: middle; dominant-baseline
   white-space: nowrap;
   pointer-events: none;
 }
+
+@media (max-width: 700px) {
+  .instrument { width: 250%; translate: var(--slide) }
+  .hint { inset: 0.5rem auto auto 50%; padding-block: 0.15rem }
+}
+
+@media (prefers-reduced-motion: no-preference) {
+  .instrument { transition: translate 400ms }
+}

@@ -12,8 +12,13 @@ pub view Guitar() {
   live capo = session.setup.capo
   live holding = session.shape?.tab(@capo) else "no chord"
 
+  // A phone shows only part of the guitar, and slides it along by this percentage to follow the
+  // hand.
+  live position = session.shape?.position() else @capo
+  live slide = if @position <= 3 { 0.0 } else { -100.0 * neck.fret_x(@position - 2) / neck.width }
+
   <div class="stage" id="guitar" tabindex="-1">
-    <div class="instrument">
+    <div class="instrument" style.--slide="{@slide}%">
       <Woodwork/>
       <svg
         class="strings"

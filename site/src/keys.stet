@@ -1,10 +1,11 @@
-// What the keyboard does.
+// What the keyboard does, and the help that lists it.
 import page
+import widgets/dialog
 import widgets/shortcuts { Command }
 import ./session
 import ./strings
 
-type Action = next | previous | first | strum_down | strum_up
+type Action = next | previous | first | strum_down | strum_up | help
 
 const commands: List<Command<Action>> = [
   Command { id: :next, label: "Next chord", keys: "space" },
@@ -14,8 +15,10 @@ const commands: List<Command<Action>> = [
   Command { id: :first, label: "First chord", keys: "home" },
   Command { id: :strum_down, label: "Strum down", keys: "down" },
   Command { id: :strum_up, label: "Strum up", keys: "up" },
+  Command { id: :help, label: "How to play", keys: "?" },
 ]
 
+pub var shows_help = false
 var listener = shortcuts.Listener()
 
 // Space steps even while a button has the focus, as one does after it's been clicked. Enter still
@@ -30,5 +33,28 @@ pub fn press(event: KeyEvent) {
     :first => session.go_to(0)
     :strum_down => strings.strum(:down)
     :strum_up => strings.strum(:up)
+    :help => show_help()
   }
+}
+
+pub fn show_help() { @shows_help = true }
+
+pub view Help() {
+  <dialog.Dialog aria-label="Help" on.close={@shows_help = false}>
+    <h2 tabindex="-1" autofocus>"How to play"</h2>
+    <p>
+      "Press and drag across the strings. A fast stroke is loud and bright, a slow one is soft, and an upstroke is lighter. "
+      "Click or tap one string to pluck it."
+    </p>
+    <p>
+      "The dots are your fingers, from 1, the index, to 4. A long one is a barre, and a string marked × isn’t played."
+    </p>
+    <p>
+      "Chords can be written like "
+      <strong>"Bb F#m C7 Dmaj7 Asus4 Cadd9 E5 Bdim Gaug Am7b5 E7#9 D/F#"</strong>
+      ". With a capo they still sound as they’re named."
+    </p>
+    <shortcuts.Sheet commands={commands}/>
+    <footer><button on.click={@shows_help = false}>"Close"</button></footer>
+  </dialog.Dialog>
 }

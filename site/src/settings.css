@@ -29,3 +29,9 @@ output { min-width: 3.2rem; color: var(--cream); text-align: center }
 .pegs button { width: 100%; height: 1.6rem; min-height: 0 }
 .pegs output { min-width: 3rem; font: 600 1.2rem / 1.4 var(--font-heading) }
 sub { color: var(--muted-foreground); font: 0.7rem / 0 var(--font-sans) }
+
+@media (max-width: 700px) {
+  .presets, .pegs { width: 100% }
+  .pegs output { min-width: 0 }
+  .pegs button { height: 2.25rem; min-width: 0 }
+}

@@ -1,6 +1,7 @@
 // The buttons at the top of the page.
 import icons { Icon }
 import widgets/menus
+import ./keys
 import ./links
 import ./session
 import ./song { Song }
@@ -20,7 +21,11 @@ pub view Toolbar() {
     <button class="ghost" aria-label="Copy link" on.click={links.copy_link()}>
       <Icon name={icons.link}/><span class="wide-only">"Copy link"</span>
     </button>
+    <button class="ghost" aria-label="How to play" on.click={keys.show_help()}>
+      <Icon name={icons.circle_question_mark}/><span class="wide-only">"How to play"</span>
+    </button>
   </div>
+  if keys.shows_help { <keys.Help/> }
 }
 
 view SongItem(title: Str, song: Song) {
