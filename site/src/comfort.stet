@@ -2,6 +2,7 @@
 // that standard tuning gives the shapes in a chord book, and no rule depends on them.
 import ./chords { Chord }
 import ./fingering
+import ./notes { Pitch }
 import ./setup { Setup, all_strings, string_count }
 import ./shapes { Press, Shape }
 
@@ -40,7 +41,12 @@ fn voicing_cost(shape: Shape, chord: Chord, setup: Setup) -> Int {
   is_inverted = pitches.min().map(pitch => pitch % 12) != bass.pitch_class()
   left_out =
     chord.tones.count(tone => not pitches.any(pitch => pitch % 12 == tone.note.pitch_class()))
-  (if is_inverted { 40 } else { 0 }) + 6 * left_out
+  (if is_inverted { 40 } else { 0 }) + 6 * left_out + (if is_muddy(pitches) { 14 } else { 0 })
+}
+
+// Neighboring notes growl when they're low.
+fn is_muddy(pitches: [Pitch]) -> Bool {
+  pitches.any(low => low < 50 and pitches.any(other => 1 <= other - low <= 2))
 }
 
 // What it costs to change from one shape to the next. The hand shifts along the neck, and each

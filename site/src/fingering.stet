@@ -87,7 +87,7 @@ pub fn strain(hand: Fingers) -> Int {
     press = held else continue
     points += pressing_strain(finger, press)
     points += match previous {
-      some((neighbor, beside)) => spreading_strain(finger - neighbor, beside, press)
+      some((neighbor, beside)) => spreading_strain(neighbor, beside, finger, press)
 
       // By the nut, the first finger down may be the one that's already over its fret.
       none => if finger < press.fret <= 3 { 0 } else { 3 * finger }
@@ -103,10 +103,12 @@ fn pressing_strain(finger: Int, press: Press) -> Int {
   if press.is_barre() { 10 + 7 * finger + press.last - press.first } else { [4, 4, 4, 7][finger] }
 }
 
-// Fingers rest about a fret apart. They can bunch up more easily than they can stretch.
-fn spreading_strain(fingers_apart: Int, lower: Press, higher: Press) -> Int {
-  stretch = higher.fret - lower.fret - fingers_apart
-  along = if stretch > 0 { 10 * stretch * stretch } else { -stretch }
+// Fingers rest about a fret apart. They can bunch up more easily than they can stretch, and only
+// the index finger stretches well.
+fn spreading_strain(lower_finger: Int, lower: Press, higher_finger: Int, higher: Press) -> Int {
+  stretch = (higher.fret - lower.fret) - (higher_finger - lower_finger)
+  stiffness = if lower_finger == 0 { 10 } else { 30 }
+  along = if stretch > 0 { stiffness * stretch * stretch } else { -stretch }
   across = if lower.is_barre() { 0 } else { max((higher.first - lower.first).abs() - 2, 0) }
   along + 2 * across
 }

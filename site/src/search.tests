@@ -17,7 +17,7 @@ test "standard tuning gives the shapes in a chord book" {
   expect easiest("F Bm F#m Gm C#m") == "133211 x24432 244222 355333 x46654"
   expect easiest("A7 B7 C7 D7 E7 G7") == "x02020 x21202 x32310 xx0212 020100 320001"
   expect easiest("Cmaj7 Am7 Dsus4 Asus2 G5") == "x32000 x02010 xx0233 x02200 355xxx"
-  expect easiest("C/G G/B") == "332010 x20003"
+  expect easiest("C/G G/B Cadd9") == "332010 x20003 x32030"
 }
 
 test "an open tuning needs no fingers for its own chord, and one for other major chords" {
