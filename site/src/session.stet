@@ -1,5 +1,6 @@
 // The song that's being worked on, and the player's place in it.
 import storage
+import ./catalog { Catalog }
 import ./line { names_in }
 import ./setup { Setup, all_strings }
 import ./song { Song, arrange }
@@ -7,12 +8,13 @@ import ./songbook { Songbook }
 
 live book = storage.slot("songbook", Songbook {})
 var cursor = 0
+var searched = Catalog()
 
 pub live song = @book.value.current
 pub live earlier_songs = @book.value.earlier
 pub live setup = @song.setup
 live names = names_in(@song.line)
-pub live steps = arrange(@names, @setup, @song.pins)
+pub live steps = arrange(@names, @setup, @song.pins, @searched)
 
 pub live place = min(@cursor, max(@steps.size - 1, 0))
 pub live step = @steps.get(@place)
@@ -22,6 +24,7 @@ pub live shape = @step?.shape
 pub live pitches = all_strings.map(string => @shape?.pitch(string, @setup))
 
 pub fn set_line(line: Str) {
+  @searched = @searched.updated(names_in(line), @setup)
   @book.change(it => it.current.line = line)
 
   // If the line has shrunk, the place mustn't jump ahead when it grows again.

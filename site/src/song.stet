@@ -1,5 +1,6 @@
 // Turns a line of chord names into the steps that are shown and played.
 import json { Json }
+import ./catalog { Catalog }
 import ./chords { Chord }
 import ./route
 import ./rules { keeps_the_rules }
@@ -30,11 +31,11 @@ spec fn is_faithful(step: Step, setup: Setup) -> Bool {
   }
 }
 
-pub fn arrange(names: [Text], setup: Setup, pins: Pins) -> List<Step> {
+pub fn arrange(names: [Text], setup: Setup, pins: Pins, catalog: Catalog) -> List<Step> {
   claim result.size == names.size and every at in 0..names.size { result[at].name == names[at] }
   claim every step in result { is_faithful(step, setup) }
 
-  options = options_for_each(names, setup, pins)
+  options = options_for_each(names, setup, pins, catalog)
 
   // The hand passes over a silent step, from the shape before it to the shape after.
   picks = route.easiest(options.filter(candidates => not candidates.is_empty()))
@@ -62,7 +63,12 @@ spec fn are_shapes_for(name: Str, candidates: [Candidate], setup: Setup) -> Bool
 }
 
 // Songs repeat their chords, so each name is searched for only once.
-fn options_for_each(names: [Text], setup: Setup, pins: Pins) -> List<List<Candidate>> {
+fn options_for_each(
+  names: [Text],
+  setup: Setup,
+  pins: Pins,
+  catalog: Catalog,
+) -> List<List<Candidate>> {
   claim result.size == names.size
   claim every at in 0..names.size { are_shapes_for(names[at], result[at], setup) }
 
@@ -73,7 +79,7 @@ fn options_for_each(names: [Text], setup: Setup, pins: Pins) -> List<List<Candid
 
     options.push(match names[..at].find(name) {
       some(earlier) => options[earlier]
-      none => options_for(name, setup, pins)
+      none => options_for(name, setup, pins, catalog)
     })
   }
 
@@ -81,11 +87,10 @@ fn options_for_each(names: [Text], setup: Setup, pins: Pins) -> List<List<Candid
 }
 
 // A pin only narrows the choice. One that doesn't suit this setup is ignored.
-fn options_for(name: Str, setup: Setup, pins: Pins) -> List<Candidate> {
+fn options_for(name: Str, setup: Setup, pins: Pins, catalog: Catalog) -> List<Candidate> {
   claim are_shapes_for(name, result, setup)
 
-  chord = chords.parse(name) else return []
-  candidates = search.candidates(chord, setup)
+  candidates = catalog.candidates(name, setup)
   tab = pins.get(name) else return candidates
   pinned = candidates.filter(candidate => candidate.shape.tab(setup.capo) == tab)
   if pinned.is_empty() { candidates } else { pinned }

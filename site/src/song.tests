@@ -1,7 +1,7 @@
 import ./line { names_in }
 
 fn tabs(line: Str, setup: Setup = Setup {}, pins: Pins = Map()) -> Text {
-  steps = arrange(names_in(line), setup, pins)
+  steps = arrange(names_in(line), setup, pins, Catalog())
   steps.map(step => step.shape?.tab(setup.capo).replace(" ", "") else "silent").join(" ")
 }
 
