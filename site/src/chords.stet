@@ -55,9 +55,9 @@ const synonyms: List<(Text, Text)> = [
 ]
 
 fn plainly_spelled(quality: Str) -> Text {
-  var plain: Text = quality
+  var plain = quality.replace("sus(", "sus")
 
-  // A bare number in brackets is an added note, so C(9) has no seventh.
+  // Any other number in brackets is an added note, so C(9) has no seventh.
   for digit in ["1", "2", "4", "6", "9"] { plain = plain.replace("({digit}", "(add{digit}") }
   for (written, meant) in synonyms { plain = plain.replace(written, meant) }
   plain

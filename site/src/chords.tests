@@ -17,7 +17,7 @@ test "triads" {
 
 test "chords with no third" {
   expect spelled("E5") == "E B"
-  expect spelled("Dsus2") == "D E A"
+  expect spelled(each("Dsus2", "Dsus(2)")) == "D E A"
   expect spelled(each("Dsus4", "Dsus", "D4")) == "D G A"
   expect spelled("A7sus4") == "A D (E) G"
   expect spelled("C7no3") == "C G B♭"
