@@ -110,3 +110,22 @@ test "a phone shows the current card and every finger, even far up the neck" {
     expect 0.0 <= box.x and box.x + box.width <= 360.0
   }
 }
+
+test "in a short window, a step doesn't scroll the guitar away" {
+  tab = open_tab("/")
+  tab.resize(800, 280)
+  tab.scroll_by(css(".cards"), 0.0, 260.0)
+  before = tab.bounding_box(css(".stage"))
+  tab.press("space")
+  expect before.y < 50.0 and tab.bounding_box(css(".stage")) == before
+}
+
+test "Space only steps, when the focus was left on a menu's button or a disabled one" {
+  tab = open_tab("/")
+  tab.click("Songs")
+  for key in ["escape", "space"] { tab.press(key) }
+  expect tab.texts(css("h2")) == ["G/B"] and tab.attribute("Songs", "aria-expanded") == "false"
+  for _ in 0..2 { tab.click("Widen the reach") }
+  tab.press("space")
+  expect tab.texts(css("h2")) == ["Am"]
+}

@@ -1,13 +1,16 @@
 .cards {
   display: flex;
-  gap: 0.5rem;
+  gap: 8px;
   min-height: 7.4rem;
   margin: 0;
   padding: 0;
   overflow-x: auto;
   list-style: none;
-  scroll-padding-inline: 7rem;
   scrollbar-width: thin;
+}
+
+@media (prefers-reduced-motion: no-preference) {
+  .cards { scroll-behavior: smooth }
 }
 
 .blank {
@@ -25,7 +28,7 @@
   justify-items: center;
   justify-content: center;
   gap: 0.15rem;
-  width: 6.6rem;
+  width: 106px;
   height: 100%;
   padding: 0.4rem 0.3rem;
   border: 1px solid rgb(255 255 255 / 0.08);
@@ -41,7 +44,7 @@
 .chord.silent { border: 1px dashed currentColor; color: var(--silent) }
 
 strong {
-  max-width: 6rem;
+  max-width: 96px;
   overflow: hidden;
   font: 600 1.2rem / 1.4 var(--font-heading);
   text-overflow: ellipsis;

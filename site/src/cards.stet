@@ -4,11 +4,15 @@ import ./diagram { Diagram }
 import ./session
 import ./song { Step }
 
+// A card and the gap after it, in pixels, as cards.css has them.
+const card_spacing = 114
+
 pub view Cards() {
+  // Only the row scrolls, since moving the page would pull the strings from under the pointer.
   task keep_current_in_view {
     restart on session.place
 
-    Window.scroll_into_view("card-{session.place}")
+    Window.scroll("cards", max(session.place - 1, 0) * card_spacing, 0)
   }
 
   if session.steps.is_empty() {
@@ -16,9 +20,9 @@ pub view Cards() {
       "Type a few chords above, such as Am F C G, and their shapes appear here."
     </p>
   } else {
-    <ol class="cards" aria-label="The song’s chords">
+    <ol id="cards" class="cards" aria-label="The song’s chords">
       for at, step in session.steps key at {
-        <li id="card-{at}"><Card at={at} step={step}/></li>
+        <li><Card at={at} step={step}/></li>
       }
     </ol>
   }

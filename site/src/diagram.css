@@ -1,4 +1,4 @@
-svg { width: 5.7rem; height: 4.5rem }
+svg { width: 91px; height: 72px }
 rect { fill: var(--finger) }
 
 .line { stroke: #7d6f5f; stroke-width: 1 }
