@@ -129,3 +129,8 @@ test "Space only steps, when the focus was left on a menu's button or a disabled
   tab.press("space")
   expect tab.texts(css("h2")) == ["Am"]
 }
+
+test "random use breaks nothing" {
+  set_time_limit(120s)
+  open_tab("/").run_random_steps(60)
+}
