@@ -64,3 +64,11 @@ test "barres can be turned off, by the pointer or by Enter" {
   tab.press("enter")
   expect tab.is_visible("F: 1 3 3 2 1 1") and tab.is_checked("Barres")
 }
+
+test "a diagram counts its frets and open strings from the capo" {
+  tab = open_song("Eb")
+  for _ in 0..3 { tab.click("Raise the capo") }
+  expect tab.count(css(".chord circle.mark")) == 2
+  tab.type("Chords", "Em")
+  expect tab.is_visible("Em: x 4 6 6 5 4") and tab.texts(css(".first-fret")) == ["4"]
+}

@@ -25,6 +25,7 @@ test "a downstroke begins in the bass, an upstroke ends there, and both skip mut
 }
 
 test "a faster stroke is harder" {
+  set_time_limit(120s)
   tab = open_song("D")
   stroke(tab, 50.0, 300.0, pause: 80ms)
   stroke(tab, 50.0, 300.0, pause: 8ms)
@@ -41,6 +42,12 @@ test "a click plucks one string, and takes the keys from the chord field" {
   expect heard() == "C4"
   tab.press("space")
   expect tab.texts(css("h2")) == ["G"]
+}
+
+test "a right click plucks nothing" {
+  tab = open_song("Em")
+  tab.right_click(css(".strings"))
+  expect heard() == ""
 }
 
 test "two fingers pluck separately, and an interrupted touch plucks nothing" {

@@ -54,3 +54,10 @@ test "a damaged link changes nothing" {
   tab.visit("/#{each("nonsense", codec.base64(`{"line":"C","setup":{"reach":40}}`))}")
   expect tab.value("Chords") == "Am F" and tab.has_text(css(".toast"), "damaged")
 }
+
+test "a song opens at its first chord, and an untouched example isn't kept as one's own" {
+  tab = open_tab("/")
+  tab.press("space")
+  for label in ["Songs", "Campfire", "Songs"] { tab.click(label) }
+  expect tab.texts(css("h2")) == ["G"] and tab.count(css("[role=menuitem]")) == 6
+}
