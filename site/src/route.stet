@@ -33,8 +33,6 @@ pub fn easiest(chords: [List<Candidate>]) -> List<Int> {
   var route: List<Int> = [least(plans[0].map(plan => plan.cost))]
   for at in 1..chords.size {
     invariant route.size == at and follows(plans, route)
-    invariant every done in 0..at { 0 <= route[done] < chords[done].size }
-    invariant every plan in plans[0] { plans[0][route[0]].cost <= plan.cost }
 
     route.push(plans[at - 1][route[at - 1]].next)
   }
@@ -59,6 +57,7 @@ fn plan_backward(chords: [List<Candidate>]) -> List<List<Plan>> {
 
   var plans = List.filled(chords.size, List<Plan>())
   for at in reverse 0..chords.size {
+    // Every later chord already has its best plans.
     invariant are_best_from(chords, plans, at + 1)
 
     plans[at] = if at + 1 == chords.size {

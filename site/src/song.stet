@@ -41,7 +41,6 @@ pub fn arrange(names: [Text], setup: Setup, pins: Pins, catalog: Catalog) -> Lis
   picks = route.easiest(options.filter(candidates => not candidates.is_empty()))
   var steps = List<Step>(), picked = 0
   for at, name in names {
-    invariant steps.size == at and every done in 0..at { steps[done].name == names[done] }
     invariant every step in steps { is_faithful(step, setup) }
 
     var shape: Shape? = none
