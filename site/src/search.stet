@@ -9,9 +9,6 @@ import ./shapes { Fret, Shape }
 // This is enough to have a choice all along the neck.
 const most_candidates = 24
 
-// Fewer than this wouldn't be a strum.
-const fewest_strings = 3
-
 pub data Candidate { shape: Shape, effort: Int }
 
 // The easiest shapes, with the easiest of all first.
@@ -54,7 +51,7 @@ fn patterns(chord: Chord, setup: Setup) -> List<Frets> {
     drafts.retain(draft => {
       draft.highest - draft.lowest < setup.reach
         and draft.missing.size <= strings_left
-        and draft.sounding + strings_left >= fewest_strings
+        and draft.sounding + strings_left >= rules.fewest_strings
     })
   }
 
