@@ -16,8 +16,11 @@ pub table Letter | symbol: Str | semitones: Int {
   b              | "B"         | 11
 }
 
-// A note as it's written. Flats count as negative sharps.
-pub data Note { letter: Letter, sharps: Int = 0 }
+// Flats count as negative sharps. No pitch is more than six from any letter.
+pub type Sharps = Int where -6 <= it <= 6
+
+// A note as it's written.
+pub data Note { letter: Letter, sharps: Sharps = 0 }
 
 pub fn Note.pitch_class(self) -> PitchClass { (@letter.semitones + @sharps).floor_mod(12) }
 
