@@ -26,7 +26,9 @@ pub fn Catalog.updated(self, names: [Text], setup: Setup) -> Catalog {
   Catalog { setup, found }
 }
 
-fn search_for(name: Str, setup: Setup) -> List<Candidate> {
+pub fn search_for(name: Str, setup: Setup) -> List<Candidate> {
+  claim if chords.parse(name) is some(chord) { result == search.candidates(chord, setup) } else { result.is_empty() }
+
   search.candidates(chords.parse(name) else return [], setup)
 }
 

@@ -9,7 +9,7 @@ pub spec fn is_route(chords: [List<Candidate>], route: [Int]) -> Bool {
 }
 
 // The effort of each shape from `at` onward, and the movement between them.
-spec fn cost_from(chords: [List<Candidate>], route: [Int], at: Int) -> Int {
+pub spec fn cost_from(chords: [List<Candidate>], route: [Int], at: Int) -> Int {
   require is_route(chords, route) and 0 <= at <= chords.size
   decreases chords.size - at
 

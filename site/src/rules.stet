@@ -8,6 +8,8 @@ import ./shapes { Fingers, Press, Shape }
 pub const fewest_strings = 3
 
 pub spec fn keeps_the_rules(shape: Shape, chord: Chord, setup: Setup) -> Bool {
+  opaque
+
   sounds_only_the_chord(shape, chord, setup)
     and sounds_the_whole_chord(shape, chord, setup)
     and has_its_bass(shape, chord, setup)

@@ -1,8 +1,8 @@
 // Turns a line of chord names into the steps that are shown and played.
 import json { Json }
-import ./catalog { Catalog }
+import ./catalog { Catalog, search_for }
 import ./chords { Chord }
-import ./route
+import ./lineup
 import ./rules { keeps_the_rules }
 import ./search { Candidate }
 import ./setup { Setup }
@@ -31,34 +31,84 @@ spec fn is_faithful(step: Step, setup: Setup) -> Bool {
   }
 }
 
+// A pin is followed whenever it's of one of the shapes that were found.
+spec fn keeps_its_pin(name: Str, shape: Shape, setup: Setup, pins: Pins) -> Bool {
+  every found in search_for(name, setup) {
+    if pins.get(name) == found.shape.tab(setup.capo) { pins.get(name) == shape.tab(setup.capo) }
+  }
+}
+
+spec fn may_choose(name: Str, choice: Candidate?, setup: Setup, pins: Pins) -> Bool {
+  opaque
+
+  chosen = choice else return search_for(name, setup).is_empty()
+  search_for(name, setup).has(chosen) and keeps_its_pin(name, chosen.shape, setup, pins)
+}
+
+spec fn is_way_to_play(names: [Text], way: [Candidate?], setup: Setup, pins: Pins) -> Bool {
+  way.size == names.size
+    and every at in 0..names.size { may_choose(names[at], way[at], setup, pins) }
+}
+
+// The steps have the shapes of `way`, and no other way to play the line takes less effort and
+// movement.
+spec fn is_easiest(
+  steps: [Step],
+  way: [Candidate?],
+  names: [Text],
+  setup: Setup,
+  pins: Pins,
+) -> Bool {
+  is_way_to_play(names, way, setup, pins)
+    and steps.size == way.size
+    and (every at in 0..way.size { steps[at].shape == way[at]?.shape })
+    and every other: List<Candidate?> {
+      if is_way_to_play(names, other, setup, pins) { lineup.cost(way) <= lineup.cost(other) }
+    }
+}
+
 pub fn arrange(names: [Text], setup: Setup, pins: Pins, catalog: Catalog) -> List<Step> {
   claim result.size == names.size and every at in 0..names.size { result[at].name == names[at] }
   claim every step in result { is_faithful(step, setup) }
-
-  options = options_for_each(names, setup, pins, catalog)
-
-  // The hand passes over a silent step, from the shape before it to the shape after.
-  picks = route.easiest(options.filter(candidates => not candidates.is_empty()))
-  var steps = List<Step>(), picked = 0
-  for at, name in names {
-    invariant every step in steps { is_faithful(step, setup) }
-
-    var shape: Shape? = none
-    if not options[at].is_empty() {
-      shape = options[at][picks[picked]].shape
-      picked += 1
-    }
-
-    steps.push(Step { name, chord: chords.parse(name), shape })
+  claim every step in result {
+    if step.shape is some(shape) { keeps_its_pin(step.name, shape, setup, pins) }
   }
 
+  claim any way: List<Candidate?> { is_easiest(result, way, names, setup, pins) }
+
+  options = options_for_each(names, setup, pins, catalog)
+  way = lineup.easiest(options)
+  prove is_way_to_play(names, way, setup, pins)
+  prove every other: List<Candidate?> {
+    if is_way_to_play(names, other, setup, pins) { lineup.is_lineup(options, other) }
+  }
+
+  steps = List.filled_by(names.size, at => {
+    Step { name: names[at], chord: chords.parse(names[at]), shape: way[at]?.shape }
+  })
+
+  prove every at, step in steps {
+    is_faithful(step, setup)
+      and if step.shape is some(shape) { keeps_its_pin(step.name, shape, setup, pins) }
+  } by {
+    any_choice_is_faithful(step, way[at], setup, pins)
+  }
+
+  prove is_easiest(steps, way, names, setup, pins)
   steps
 }
 
-spec fn are_shapes_for(name: Str, candidates: [Candidate], setup: Setup) -> Bool {
-  chord = chords.parse(name) else return candidates.is_empty()
-  candidates.is_empty() == search.candidates(chord, setup).is_empty()
-    and every candidate in candidates { keeps_the_rules(candidate.shape, chord, setup) }
+proof fn any_choice_is_faithful(step: Step, choice: Candidate?, setup: Setup, pins: Pins) {
+  require may_choose(step.name, choice, setup, pins)
+  require step.chord == chords.parse(step.name) and step.shape == choice?.shape
+  claim is_faithful(step, setup)
+  claim if step.shape is some(shape) { keeps_its_pin(step.name, shape, setup, pins) }
+}
+
+spec fn are_shapes_for(name: Str, candidates: [Candidate], setup: Setup, pins: Pins) -> Bool {
+  candidates.is_empty() == may_choose(name, none, setup, pins) and every candidate: Candidate {
+    candidates.has(candidate) == may_choose(name, candidate, setup, pins)
+  }
 }
 
 // Songs repeat their chords, so each name is searched for only once.
@@ -69,12 +119,12 @@ fn options_for_each(
   catalog: Catalog,
 ) -> List<List<Candidate>> {
   claim result.size == names.size
-  claim every at in 0..names.size { are_shapes_for(names[at], result[at], setup) }
+  claim every at in 0..names.size { are_shapes_for(names[at], result[at], setup, pins) }
 
   var options = List<List<Candidate>>()
   for at, name in names {
     invariant options.size == at
-    invariant every done in 0..at { are_shapes_for(names[done], options[done], setup) }
+    invariant every done in 0..at { are_shapes_for(names[done], options[done], setup, pins) }
 
     options.push(match names[..at].find(name) {
       some(earlier) => options[earlier]
@@ -87,7 +137,7 @@ fn options_for_each(
 
 // A pin only narrows the choice. One that doesn't suit this setup is ignored.
 fn options_for(name: Str, setup: Setup, pins: Pins, catalog: Catalog) -> List<Candidate> {
-  claim are_shapes_for(name, result, setup)
+  claim are_shapes_for(name, result, setup, pins)
 
   candidates = catalog.candidates(name, setup)
   tab = pins.get(name) else return candidates

@@ -27,3 +27,8 @@ test "silent steps keep their places" {
 test "a pin can't bring in a wrong shape" {
   expect tabs("C", pins: pin("C", each("x 0 2 2 1 0", "nonsense"))) == "x32010"
 }
+
+test "the hand passes over a silent step, and stays near the pin on its other side" {
+  high = pin("Am", "5 7 7 5 5 5")
+  expect tabs("Dm H Am C13b9#9#11 Dm", pins: high) == "x57765 silent 577555 silent x57765"
+}
