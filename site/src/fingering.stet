@@ -1,9 +1,18 @@
 // Works out which fingers should hold a given set of frets.
-import ./setup { Setup, StringIndex, all_strings, string_count }
+import ./setup { Capo, Setup, StringIndex, all_strings, string_count }
 import ./shapes { Fingers, Fret, Press, Shape, finger_count }
 
 // The fret that each string should sound from, or none to mute it. An open string has the capo's.
 pub type Frets = [Fret?; string_count]
+
+pub fn frets_of(shape: Shape, capo: Capo) -> Frets {
+  var frets: Frets = [none; string_count]
+  for string in all_strings {
+    if not shape.is_muted[string] { frets[string] = shape.fret(string, capo) }
+  }
+
+  frets
+}
 
 // The least strained way to hold these frets, or none if a hand can't.
 pub fn finger(frets: Frets, setup: Setup) -> Shape? {

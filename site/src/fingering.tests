@@ -1,3 +1,5 @@
+import ./rules
+import ./samples { fingers_can_hold }
 import ./setup { Capo }
 
 // Takes frets as a chord book writes them, and gives the finger that each string sounds from.
@@ -48,8 +50,29 @@ test "the fingers sound just the frets that were asked for" (wanted: Frets, capo
     return
   }
 
+  expect rules.can_be_held(shape, capo)
   for string in all_strings {
     expect frets[string]
       == if shape.is_muted[string] { none } else { some(shape.fret(string, capo)) }
+  }
+}
+
+// Each string is muted, open or on one of six frets, which is the widest reach. Farther up the neck
+// the patterns are the same.
+test "every pattern of frets gets a real hand if one can hold it" {
+  set_time_limit(120s)
+  setup = Setup { allows_barres: each(true, false) }
+  for digits in 0..8.pow(string_count) {
+    var frets: Frets = [none; string_count]
+    for string in all_strings {
+      digit = (digits >> (3 * string)) % 8
+      if digit < 7 { frets[string] = digit }
+    }
+
+    found = finger(frets, setup)
+    expect (frets, found is not none) == (frets, fingers_can_hold(frets, setup))
+    shape = found else continue
+    expect (frets_of(shape, 0), rules.can_be_held(shape, 0)) == (frets, true)
+    expect setup.allows_barres or shape.presses().all(press => press.first == press.last)
   }
 }

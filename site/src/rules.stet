@@ -105,8 +105,7 @@ pub fn allows(shape: Shape, chord: Chord, setup: Setup) -> Bool {
   is_the_chord(shape, chord, setup)
     and shape.is_muted.count(is_muted => not is_muted) >= fewest_strings
     and is_within_reach(shape, setup)
-    and can_be_formed(shape.fingers)
-    and shape.fingers.all(finger => can_press(finger else return true, shape, setup.capo))
+    and can_be_held(shape, setup.capo)
 }
 
 fn is_the_chord(shape: Shape, chord: Chord, setup: Setup) -> Bool {
@@ -137,6 +136,10 @@ fn is_within_reach(shape: Shape, setup: Setup) -> Bool {
   }
 
   lowest > setup.capo and highest - lowest < setup.reach
+}
+
+pub fn can_be_held(shape: Shape, capo: Capo) -> Bool {
+  can_be_formed(shape.fingers) and shape.fingers.all(finger => can_press(finger else return true, shape, capo))
 }
 
 fn can_be_formed(fingers: Fingers) -> Bool {

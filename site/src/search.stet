@@ -14,7 +14,9 @@ pub data Candidate { shape: Shape, effort: Int }
 // The easiest shapes, with the easiest of all first.
 pub fn candidates(chord: Chord, setup: Setup) -> List<Candidate> {
   claim every candidate in result { rules.keeps_the_rules(candidate.shape, chord, setup) }
-  claim every candidate in result { candidate.effort == comfort.effort(candidate.shape, chord, setup) }
+  claim every candidate in result {
+    candidate.effort == comfort.effort(candidate.shape, chord, setup)
+  }
 
   var found = List<Candidate>()
   for frets in patterns(chord, setup) {
