@@ -27,7 +27,11 @@ pub fn Catalog.updated(self, names: [Text], setup: Setup) -> Catalog {
 }
 
 pub fn search_for(name: Str, setup: Setup) -> List<Candidate> {
-  claim if chords.parse(name) is some(chord) { result == search.candidates(chord, setup) } else { result.is_empty() }
+  claim if chords.parse(name) is some(chord) {
+    result == search.candidates(chord, setup)
+  } else {
+    result.is_empty()
+  }
 
   search.candidates(chords.parse(name) else return [], setup)
 }

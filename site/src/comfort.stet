@@ -54,7 +54,9 @@ fn is_muddy(pitches: [Pitch]) -> Bool {
 pub fn movement(from: Shape, to: Shape) -> Int {
   // Whatever the weights, each fret of a shift costs something, and only staying put is free.
   claim result >= shift(from, to).abs()
-  claim (result == 0) == (shift(from, to) == 0 and every finger, held in to.fingers { held is none or held == from.fingers[finger] })
+  claim (result == 0)
+    == (shift(from, to) == 0
+      and every finger, held in to.fingers { held is none or held == from.fingers[finger] })
 
   var points = 6 * shift(from, to).abs()
   for finger, held in to.fingers {

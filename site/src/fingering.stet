@@ -6,6 +6,10 @@ import ./shapes { Fingers, Fret, Press, Shape, finger_count }
 pub type Frets = [Fret?; string_count]
 
 pub fn frets_of(shape: Shape, capo: Capo) -> Frets {
+  claim every string in 0..string_count {
+    result[string] == if shape.is_muted[string] { none } else { some(shape.fret(string, capo)) }
+  }
+
   var frets: Frets = [none; string_count]
   for string in all_strings {
     if not shape.is_muted[string] { frets[string] = shape.fret(string, capo) }

@@ -139,7 +139,8 @@ fn is_within_reach(shape: Shape, setup: Setup) -> Bool {
 }
 
 pub fn can_be_held(shape: Shape, capo: Capo) -> Bool {
-  can_be_formed(shape.fingers) and shape.fingers.all(finger => can_press(finger else return true, shape, capo))
+  can_be_formed(shape.fingers)
+    and shape.fingers.all(finger => can_press(finger else return true, shape, capo))
 }
 
 fn can_be_formed(fingers: Fingers) -> Bool {

@@ -52,7 +52,8 @@ fn can_finish(hand: [Press?], places: [Press], frets: Frets, setup: Setup) -> Bo
   if hand.size == 4 {
     return [0, 1, 2, 3, 4, 5].all(string => {
       fret = frets[string] else setup.capo
-      fret == setup.capo or hand.any(held => held is some(it) and it.fret == fret and it.first <= string <= it.last)
+      fret == setup.capo
+        or hand.any(held => held is some(it) and it.fret == fret and it.first <= string <= it.last)
     })
   }
 
