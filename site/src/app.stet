@@ -6,9 +6,14 @@ import ./keys
 import ./session
 import ./settings { Settings }
 import ./speaker { Speaker, WebSpeaker }
+import ./strings
 import ./toolbar { Toolbar }
 
 with Speaker = WebSpeaker {}
+
+// No handler or task can pluck a string but by `play`. package.stet rules out other ways to make
+// sound.
+claim never uses Speaker.pluck except [strings.play]
 
 view Page() {
   <main class="dark" on.keydown={keys.press(event)}>

@@ -21,7 +21,7 @@ pub live step = @steps.get(@place)
 pub live shape = @step?.shape
 
 // What each string would sound if it were struck now.
-pub live pitches = all_strings.map(string => @shape?.pitch(string, @setup))
+pub live pitches = all_strings.map(string => @step?.pitches[string])
 
 pub fn set_line(line: Str) {
   @searched = @searched.updated(names_in(line), @setup)

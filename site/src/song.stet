@@ -3,9 +3,10 @@ import json { Json }
 import ./catalog { Catalog, search_for }
 import ./chords { Chord }
 import ./lineup
+import ./notes { Pitch }
 import ./rules { keeps_the_rules }
 import ./search { Candidate }
-import ./setup { Setup }
+import ./setup { Setup, StringIndex, all_strings, string_count }
 import ./shapes { Shape }
 
 // For a chord's name, the tab of the shape that the player has chosen for it.
@@ -16,7 +17,22 @@ pub data Song { line: Text, setup: Setup = Setup {}, pins: Pins = Map() }
 pub Song is Json
 
 // A step has no chord if its name can't be read. Without a shape it's silent.
-pub data Step { name: Text, chord: Chord?, shape: Shape? }
+pub type Step {
+  pub readonly name: Text,
+  pub readonly chord: Chord?,
+  pub readonly shape: Shape?,
+  pub readonly pitches: List<Pitch?>,
+}
+  claim @pitches.size == string_count
+  claim every sounding in @pitches {
+    if sounding is some(pitch) { @shape is not none and names_a_chord_with(@name, pitch) }
+  }
+
+pub spec fn names_a_chord_with(name: Str, pitch: Pitch) -> Bool {
+  opaque
+
+  chords.parse(name) is some(chord) and chord.has(pitch % 12)
+}
 
 pub fn Song.is_pinned(self, step: Step) -> Bool {
   step.shape is some(shape) and @pins.get(step.name) == shape.tab(@setup.capo)
@@ -31,18 +47,29 @@ spec fn is_faithful(step: Step, setup: Setup) -> Bool {
   }
 }
 
+spec fn sounds_its_shape(step: Step, setup: Setup) -> Bool {
+  every string in 0..string_count { step.pitches[string] == step.shape?.pitch(string, setup) }
+}
+
 // A pin is followed whenever it's of one of the shapes that were found.
 spec fn keeps_its_pin(name: Str, shape: Shape, setup: Setup, pins: Pins) -> Bool {
+  opaque
+
   every found in search_for(name, setup) {
     if pins.get(name) == found.shape.tab(setup.capo) { pins.get(name) == shape.tab(setup.capo) }
   }
 }
 
-spec fn may_choose(name: Str, choice: Candidate?, setup: Setup, pins: Pins) -> Bool {
+spec fn was_found(name: Str, choice: Candidate?, setup: Setup) -> Bool {
   opaque
 
   chosen = choice else return search_for(name, setup).is_empty()
-  search_for(name, setup).has(chosen) and keeps_its_pin(name, chosen.shape, setup, pins)
+  search_for(name, setup).has(chosen)
+}
+
+spec fn may_choose(name: Str, choice: Candidate?, setup: Setup, pins: Pins) -> Bool {
+  was_found(name, choice, setup)
+    and if choice is some(chosen) { keeps_its_pin(name, chosen.shape, setup, pins) }
 }
 
 spec fn is_way_to_play(names: [Text], way: [Candidate?], setup: Setup, pins: Pins) -> Bool {
@@ -69,7 +96,7 @@ spec fn is_easiest(
 
 pub fn arrange(names: [Text], setup: Setup, pins: Pins, catalog: Catalog) -> List<Step> {
   claim result.size == names.size and every at in 0..names.size { result[at].name == names[at] }
-  claim every step in result { is_faithful(step, setup) }
+  claim every step in result { is_faithful(step, setup) and sounds_its_shape(step, setup) }
   claim every step in result {
     if step.shape is some(shape) { keeps_its_pin(step.name, shape, setup, pins) }
   }
@@ -83,26 +110,34 @@ pub fn arrange(names: [Text], setup: Setup, pins: Pins, catalog: Catalog) -> Lis
     if is_way_to_play(names, other, setup, pins) { lineup.is_lineup(options, other) }
   }
 
-  steps = List.filled_by(names.size, at => {
-    Step { name: names[at], chord: chords.parse(names[at]), shape: way[at]?.shape }
-  })
-
-  prove every at, step in steps {
-    is_faithful(step, setup)
-      and if step.shape is some(shape) { keeps_its_pin(step.name, shape, setup, pins) }
-  } by {
-    any_choice_is_faithful(step, way[at], setup, pins)
-  }
-
+  steps = List.filled_by(names.size, at => step_for(names[at], way[at], setup))
   prove is_easiest(steps, way, names, setup, pins)
   steps
 }
 
-proof fn any_choice_is_faithful(step: Step, choice: Candidate?, setup: Setup, pins: Pins) {
-  require may_choose(step.name, choice, setup, pins)
-  require step.chord == chords.parse(step.name) and step.shape == choice?.shape
-  claim is_faithful(step, setup)
-  claim if step.shape is some(shape) { keeps_its_pin(step.name, shape, setup, pins) }
+fn step_for(name: Str, choice: Candidate?, setup: Setup) -> Step {
+  proved require was_found(name, choice, setup)
+  claim result.name == name and result.shape == choice?.shape
+  claim is_faithful(result, setup) and sounds_its_shape(result, setup)
+
+  shape = choice?.shape
+  pitches = all_strings.map(string => shape?.pitch(string, setup))
+  prove every string in 0..string_count {
+    if pitches[string] is some(pitch) { names_a_chord_with(name, pitch) }
+  } by {
+    is_in_its_chord(name, choice, setup, string)
+  }
+
+  Step { name, chord: chords.parse(name), shape, pitches }
+}
+
+proof fn is_in_its_chord(name: Str, choice: Candidate?, setup: Setup, string: StringIndex) {
+  require was_found(name, choice, setup)
+  claim if choice?.shape.pitch(string, setup) is some(pitch) { names_a_chord_with(name, pitch) }
+
+  if choice is some(chosen) and chords.parse(name) is some(chord) {
+    prove keeps_the_rules(chosen.shape, chord, setup)
+  }
 }
 
 spec fn are_shapes_for(name: Str, candidates: [Candidate], setup: Setup, pins: Pins) -> Bool {

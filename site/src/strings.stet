@@ -4,6 +4,7 @@ import ./pick { Pick, Strike }
 import ./session
 import ./setup { all_strings, string_count }
 import ./shiver { Ring }
+import ./song { Step }
 import ./speaker { Speaker }
 import ./synth { Direction }
 
@@ -13,15 +14,31 @@ pub var has_played = false
 // Each pointer that's down is a pick, so several fingers can pluck at once.
 var picks = Map<Int, Pick>()
 
+// Every page test checks this after each event, whatever it was that changed the chord.
+tested claim every string in all_strings {
+  if @rings[string] is some(ring) { session.pitches[string] == ring.pitch }
+}
+
 fn play(strikes: [Strike]) {
+  claim never uses Speaker.pluck except [pluck]
+  claim before pluck(step, _) { identical(session.step, some(step)) }
+
   Speaker.wake()
   damp_changed_strings()
-  for strike in strikes {
-    pitch = session.pitches[strike.string] else continue
-    Speaker.pluck(pitch, strike)
-    @rings[strike.string] = Ring { pitch, force: strike.attack.force, age: -strike.delay }
-    @has_played = true
+  for strike in strikes { pluck(session.step else return, strike) }
+}
+
+fn pluck(step: Step, strike: Strike) {
+  claim before Speaker.pluck(pitch, struck) {
+    step.pitches[struck.string] == pitch
+      and step.shape is not none
+      and song.names_a_chord_with(step.name, pitch)
   }
+
+  pitch = step.pitches[strike.string] else return
+  Speaker.pluck(pitch, strike)
+  @rings[strike.string] = Ring { pitch, force: strike.attack.force, age: -strike.delay }
+  @has_played = true
 }
 
 // A note rings on into the next chord only if the new shape has that same note on that string.
