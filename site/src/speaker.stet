@@ -25,8 +25,12 @@ pub WebSpeaker is Speaker {
 
 data Output { context: AudioContext, body: AudioNode }
 
-// `volume` belongs to a string's latest pluck, and `damper` to all those since it was last damped.
-data Voice { source: AudioBufferSourceNode, volume: GainNode, damper: GainNode }
+// `start` is by the context's clock.
+data Pluck { source: AudioBufferSourceNode, volume: GainNode, start: F64 }
+
+// All of a string's plucks since it was last damped go through `damper`. `waiting` has any of them
+// that may not have begun.
+data Voice { latest: Pluck, waiting: List<Pluck>, damper: GainNode }
 
 var opened: Output? = none
 var voices: [Voice?; string_count] = [none; string_count]
@@ -45,7 +49,11 @@ fn start_voice(pitch: Pitch, strike: Strike) {
 
   start = context.current_time + strike.delay
   earlier = @voices[strike.string]
-  if earlier is some(voice) { fade_out(voice.volume, voice.source, start) }
+  var waiting = List<Pluck>()
+  if earlier is some(voice) {
+    fade_out(voice.latest.volume, voice.latest.source, start)
+    waiting = voice.waiting_at(context.current_time)
+  }
 
   source = AudioBufferSourceNode(context, buffer: buffer)
   volume = GainNode(context)
@@ -53,12 +61,21 @@ fn start_voice(pitch: Pitch, strike: Strike) {
   source.connect(volume)
   volume.connect(damper)
   source.start(start)
-  @voices[strike.string] = Voice { source, volume, damper }
+  latest = Pluck { source, volume, start }
+  @voices[strike.string] = Voice { latest, waiting: waiting + [latest], damper }
 }
 
 fn stop_voice(string: StringIndex) {
   voice = @voices[string].take() else return
-  fade_out(voice.damper, voice.source, voice.source.context.current_time)
+  now = voice.damper.context.current_time
+  fade_out(voice.damper, voice.latest.source, now)
+
+  // A pluck that began during the fade would be heard in the next chord.
+  for pluck in voice.waiting_at(now) { pluck.volume.disconnect() }
+}
+
+fn Voice.waiting_at(self, time: F64) -> List<Pluck> {
+  @waiting.filter(pluck => pluck.start >= time)
 }
 
 // If the browser refuses, the next press asks again.

@@ -1,0 +1,31 @@
+// speaker.py runs this before the page's own script. The page then plays into a recording, whose
+// clock moves only when it's told to, so the results don't depend on how busy the machine is.
+function installRecorder({ rate, seconds, hasEcho }) {
+  const context = new OfflineAudioContext(1, rate * seconds, rate);
+  const resume = context.resume.bind(context);
+  let rendering = null;
+  let isAwake = false;
+
+  // As in a browser, nothing is heard unless the page resumes its context.
+  context.resume = async () => { isAwake = true; };
+  window.AudioContext = function () { return context; };
+  if (!hasEcho) window.ConvolverNode = function () { return new GainNode(context, { gain: 0 }); };
+
+  function run() {
+    if (rendering) resume();
+    else rendering = context.startRendering();
+  }
+
+  window.recorder = {
+    async wait(time) {
+      const paused = context.suspend(context.currentTime + time);
+      run();
+      await paused;
+    },
+
+    async finish() {
+      run();
+      return Array.from((await rendering).getChannelData(0), sample => (isAwake ? sample : 0));
+    },
+  };
+}

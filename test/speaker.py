@@ -1,0 +1,167 @@
+#!/usr/bin/env python3
+"""Plays the built page in Chromium, and measures the sound that its real speaker makes."""
+import base64
+import cmath
+import json
+import math
+import os
+import pathlib
+import sys
+import time
+import unittest
+
+sys.dont_write_bytecode = True
+import chromium
+
+RATE = 32_000
+SECONDS = 2.5
+SILENCE = 0.0001  # This is 80 dB below full scale.
+AUDIBLE = 0.02
+A2, C3, E3, G3 = 110.0, 130.81, 164.81, 196.0
+RECORDER = pathlib.Path(__file__).with_name("recorder.js").read_text()
+
+
+class Page:
+    """A tab that's open at a line of chords. The H in these lines is a name that can't be read."""
+
+    def __init__(self, line, has_echo=False):
+        self.profile = browser.call("Target.createBrowserContext")
+        tab = browser.call("Target.createTarget", url="about:blank", **self.profile)
+        self.session = browser.call("Target.attachToTarget", flatten=True, **tab)["sessionId"]
+        options = json.dumps({"rate": RATE, "seconds": SECONDS, "hasEcho": has_echo})
+        song = base64.b64encode(json.dumps({"line": line}).encode()).decode()
+        self.call("Page.enable")
+        self.call("Page.addScriptToEvaluateOnNewDocument", source=f"{RECORDER}installRecorder({options})")
+        self.call("Page.navigate", url=f"{browser.address}#{song}")
+        self.until(f"document.querySelector('input')?.value === {json.dumps(line)}")
+        self.run("document.querySelector('#guitar').focus()")
+
+    def call(self, method, **params):
+        return browser.call(method, self.session, **params)
+
+    def run(self, code):
+        reply = self.call("Runtime.evaluate", expression=code, awaitPromise=True, returnByValue=True)
+        return reply["result"].get("value")
+
+    def until(self, condition):
+        while not self.run(condition):
+            time.sleep(0.02)
+
+    def press(self, key, code=None):
+        for kind in ["keyDown", "keyUp"]:
+            self.call("Input.dispatchKeyEvent", type=kind, key=key, code=code or key)
+
+    def strum(self):
+        """Plucks one string now, and the others 18 ms apart."""
+        self.press("ArrowDown")
+
+    def drag(self):
+        """Crosses all six strings in one slow move, which spreads them 17 ms apart."""
+        box = self.run("document.querySelector('.strings').getBoundingClientRect().toJSON()")
+        scale = box["width"] / 1400
+        for kind, y in [("mousePressed", 73), ("mouseMoved", 277), ("mouseReleased", 277)]:
+            point = {"x": box["x"] + 400 * scale, "y": box["y"] + y * scale}
+            self.call("Input.dispatchMouseEvent", type=kind, button="left", **point)
+            time.sleep(0.15)
+
+    def step_to(self, name):
+        self.press(" ", "Space")
+        self.until(f"document.querySelector('h2').textContent === {json.dumps(name)}")
+
+    def wait(self, seconds):
+        self.run(f"recorder.wait({seconds})")
+
+    def finish(self):
+        samples = self.run("recorder.finish()")
+        browser.call("Target.disposeBrowserContext", **self.profile)
+        return samples
+
+
+def peak(sound, start=0, end=SECONDS):
+    return max(map(abs, sound[round(start * RATE):round(end * RATE)]))
+
+
+def notes_in(sound, start):
+    """Which of A2, C3, E3 and G3 are in the half second from `start`. None is another's overtone."""
+    part = sound[round(start * RATE):][:RATE // 2]
+    tapered = [sample * math.sin(math.pi * at / len(part)) ** 2 for at, sample in enumerate(part)]
+
+    def level(hertz):
+        turn = -2j * math.pi * hertz / RATE
+        return 4 * abs(sum(sample * cmath.exp(turn * at) for at, sample in enumerate(tapered))) / len(part)
+
+    return [hertz for hertz in [A2, C3, E3, G3] if level(hertz) > 10 * SILENCE]
+
+
+class Speaker(unittest.TestCase):
+    def test_a_chord_with_no_shape_makes_no_sound(self):
+        page = Page("C13b9#9#11")
+        page.strum()
+        page.drag()
+        self.assertEqual(peak(page.finish()), 0)
+
+    def test_damped_strings_fall_silent_however_often_they_were_plucked(self):
+        for strums in [1, 3]:
+            page = Page("E H")
+            for _ in range(strums):
+                page.strum()
+                page.wait(0.6 / strums)
+            page.step_to("H")
+            sound = page.finish()
+            self.assertGreater(peak(sound, 0.55, 0.6), AUDIBLE)
+            self.assertLess(peak(sound, 0.7), SILENCE)
+
+    def test_the_echo_ends_about_a_second_later(self):
+        page = Page("E H", has_echo=True)
+        page.strum()
+        page.wait(0.6)
+        page.step_to("H")
+        sound = page.finish()
+        self.assertTrue(SILENCE < peak(sound, 0.7) < peak(sound) / 5)
+        self.assertLess(peak(sound, 1.7), SILENCE)
+
+    def test_only_shared_notes_ring_on_and_a_damped_string_can_be_plucked_again(self):
+        page = Page("C Am")
+        page.strum()
+        page.wait(0.6)
+        page.step_to("Am")
+        page.wait(0.6)
+        page.strum()
+        sound = page.finish()
+        self.assertEqual([notes_in(sound, at) for at in [0.1, 0.7, 1.3]], [[C3, E3, G3], [E3], [A2, E3]])
+
+    def test_a_delayed_pluck_waits_its_turn(self):
+        page = Page("D")
+        page.drag()
+        sound = page.finish()
+        self.assertEqual(peak(sound, 0, 0.032), 0)
+        self.assertGreater(peak(sound, 0.032, 0.055), AUDIBLE)
+
+    def test_a_delayed_pluck_is_dropped_if_the_chord_changes_first(self):
+        for drags in [1, 2]:
+            page = Page("D H", has_echo=True)
+            for _ in range(drags):
+                page.drag()
+            page.wait(0.028)
+            page.step_to("H")
+            self.assertEqual(peak(page.finish()), 0)
+
+    def test_a_delayed_pluck_is_kept_if_the_next_chord_shares_its_note(self):
+        page = Page("C Am")
+        page.drag()
+        page.step_to("Am")
+        self.assertEqual(notes_in(page.finish(), 0.1), [E3])
+
+    def test_a_ringing_string_is_damped_at_once_while_its_next_pluck_is_waiting(self):
+        page = Page("E H")
+        page.strum()
+        page.wait(0.6)
+        page.strum()
+        page.step_to("H")
+        sound = page.finish()
+        self.assertGreater(peak(sound, 0.55, 0.6), AUDIBLE)
+        self.assertLess(peak(sound, 0.7), SILENCE)
+
+
+with chromium.browse(os.environ["SITE"]) as browser:
+    unittest.main()
