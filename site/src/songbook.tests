@@ -1,0 +1,18 @@
+fn earlier_after(lines: Str) -> Text {
+  var book = Songbook {}
+  for line in lines.split(',') {
+    book.open(Song { line })
+    expect book.current.line == line
+  }
+
+  book.earlier.map(song => song.line).join(",")
+}
+
+test "the last eight songs that were left are kept, with the latest first" {
+  expect earlier_after("A,B,C,D,E,F,G,Am,Bm,Cm") == "Bm,Am,G,F,E,D,C,B"
+}
+
+test "a song that's open, repeated or blank takes no place among them" {
+  expect earlier_after("A,B,A,C, ,D,D") == "C,A,B"
+  expect earlier_after("A,B,A") == "B"
+}
