@@ -82,7 +82,6 @@ fn spell_out(root: Note, formula: Formula, bass: Note?) -> Chord {
   var chord = Chord { root, tones: [Tone { note: root, is_essential: true }] }
   intervals = formula.intervals.sorted_by(it => it.degree)
   for at, interval in intervals {
-    invariant chord.root == root and chord.bass is none
     invariant every done in intervals[..at] { chord.has(raised(root, done.semitones())) }
     invariant every tone in chord.tones {
       is_in_formula(tone.note, root, formula)

@@ -35,8 +35,10 @@ pub fn easiest(chords: [List<Candidate>]) -> List<Candidate?> {
   picks = route.easiest(playable)
   var lineup = List<Candidate?>(), picked = 0
   for at, candidates in chords {
-    invariant is_lineup(chords[..at], lineup)
+    // Each chord so far that has shapes has taken the route's next pick.
     invariant picked == with_shapes(chords[..at]).size and picked == held(lineup).size
+
+    // So the shapes that are held are the start of that route.
     invariant follows(held(lineup), playable, picks)
 
     if candidates.is_empty() {
@@ -96,8 +98,6 @@ proof fn follows_its_route(chords: [List<Candidate>], lineup: [Candidate?], coun
 proof fn keeps_its_place(chords: [List<Candidate>], at: Int) {
   require 0 <= at < chords.size and not chords[at].is_empty()
   claim with_shapes(chords).get(with_shapes(chords[..at]).size) == chords[at]
-
-  filter_join(chords[..at], chords[at..], candidates => not candidates.is_empty())
 }
 
 proof fn costs_agree(shapes: [Candidate], chords: [List<Candidate>], picks: [Int], at: Int) {

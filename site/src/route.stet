@@ -32,6 +32,7 @@ pub fn easiest(chords: [List<Candidate>]) -> List<Int> {
   plans = plan_backward(chords)
   var route: List<Int> = [least(plans[0].map(plan => plan.cost))]
   for at in 1..chords.size {
+    // Each shape is the one that the plan before it chose.
     invariant route.size == at and follows(plans, route)
 
     route.push(plans[at - 1][route[at - 1]].next)

@@ -80,9 +80,6 @@ fn patterns(chord: Chord, setup: Setup) -> List<Frets> {
   }
 
   var drafts: List<Draft> = [Draft { missing: essential_notes(chord) }]
-  prove every frets: Frets {
-    if is_pattern(frets, chord, setup) { leads_to(drafts[0], frets, 0, setup) }
-  }
 
   for string in 0..string_count {
     invariant every frets: Frets {

@@ -158,9 +158,6 @@ fn options_for_each(
 
   var options = List<List<Candidate>>()
   for at, name in names {
-    invariant options.size == at
-    invariant every done in 0..at { are_shapes_for(names[done], options[done], setup, pins) }
-
     options.push(match names[..at].find(name) {
       some(earlier) => options[earlier]
       none => options_for(name, setup, pins, catalog)
