@@ -1,7 +1,7 @@
 // What every shape on the page has to satisfy. `keeps_the_rules` states it for the proofs, and
 // `allows` is the check that runs. They're written apart so that one slip can't change both.
 import ./chords { Chord }
-import ./setup { Capo, Setup, all_strings, last_fret, string_count }
+import ./setup { Capo, Setup, last_fret, string_count }
 import ./shapes { Fingers, Press, Shape }
 
 // Fewer than this wouldn't be a strum.
@@ -163,7 +163,12 @@ fn can_be_formed(fingers: Fingers) -> Bool {
 fn can_press(press: Press, shape: Shape, capo: Capo) -> Bool {
   claim result == is_well_placed(press, shape, capo)
 
-  if all_strings.any(string => press.covers(string) and shape.is_muted[string]) { return false }
+  var holds_a_note = false
+  for string in press.first..press.last + 1 {
+    if shape.is_muted[string] { return false }
+    holds_a_note = holds_a_note or shape.fret(string, capo) == press.fret
+  }
+
   if press.is_barre() {
     for string in press.last + 1..string_count {
       if shape.is_muted[string] { break }
@@ -171,5 +176,5 @@ fn can_press(press: Press, shape: Shape, capo: Capo) -> Bool {
     }
   }
 
-  all_strings.any(string => press.covers(string) and shape.fret(string, capo) == press.fret)
+  holds_a_note
 }
