@@ -18,8 +18,8 @@ pub fn candidates(chord: Chord, setup: Setup) -> List<Candidate> {
     candidate.effort == comfort.effort(candidate.shape, chord, setup)
   }
 
-  // No shape's frets are overlooked. They're left out only if they get no fingering, or are crowded
-  // out.
+  // A shape's frets are left out only if they get no fingering, or 24 others are at least as easy.
+  claim result.size <= 24
   claim every shape: Shape {
     if rules.keeps_the_rules(shape, chord, setup)
         and fingered(frets_of(shape, setup.capo), chord, setup) is some(candidate) {
@@ -39,6 +39,11 @@ pub fn candidates(chord: Chord, setup: Setup) -> List<Candidate> {
 }
 
 fn fingered(frets: Frets, chord: Chord, setup: Setup) -> Candidate? {
+  claim if fingering.finger(frets, setup) is some(shape)
+      and rules.keeps_the_rules(shape, chord, setup) {
+    result?.shape == shape
+  }
+
   claim if result is some(candidate) {
     rules.keeps_the_rules(candidate.shape, chord, setup)
       and candidate.effort == comfort.effort(candidate.shape, chord, setup)
@@ -50,6 +55,7 @@ fn fingered(frets: Frets, chord: Chord, setup: Setup) -> Candidate? {
 }
 
 fn easiest_few(take found: List<Candidate>) -> List<Candidate> {
+  claim result.size <= 24
   claim every candidate in result { (old found).has(candidate) }
   claim every candidate in old found { is_kept_or_beaten(candidate, result) }
 

@@ -16,7 +16,8 @@ pub data Song { line: Text, setup: Setup = Setup {}, pins: Pins = Map() }
 
 pub Song is Json
 
-// A step has no chord if its name can't be read. Without a shape it's silent.
+// A step has no chord if its name can't be read. Without a shape it's silent. `pitches` has what
+// each string would sound.
 pub type Step {
   pub readonly name: Text,
   pub readonly chord: Chord?,
