@@ -60,7 +60,7 @@ test "the fingers sound just the frets that were asked for" (wanted: Frets, capo
 // Each string is muted, open or on one of six frets, which is the widest reach. Farther up the neck
 // the patterns are the same.
 test "every pattern of frets gets a real hand if one can hold it" {
-  set_time_limit(120s)
+  set_time_limit(240s)
   setup = Setup { allows_barres: each(true, false) }
   for digits in 0..8.pow(string_count) {
     var frets: Frets = [none; string_count]

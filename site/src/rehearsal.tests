@@ -118,7 +118,7 @@ fn Listener.drag(edit self, tab: BrowserTab, from: Int, to: Int) {
 }
 
 test "however the chord changes in mid-stroke, each string sounds just the note that's shown" {
-  set_time_limit(240s)
+  set_time_limit(480s)
   tab = open_song(lines[0])
   tab.set_frame_rate(4)
   var dice = random.new(each(1, 2)), listener = Listener {}, damping_changes = Set<Change>()

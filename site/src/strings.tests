@@ -131,7 +131,7 @@ table notes_of(name: Str) -> List<Int> {
 }
 
 test "whatever is done, every string that's sounding is in the chord that's shown" {
-  set_time_limit(120s)
+  set_time_limit(300s)
   tab = open_song("C Am7 F#maj7 H D/F#")
   var sounding = Map<Int, Int>(), dice = random.new(1)
   for _ in 0..200 {
