@@ -231,3 +231,8 @@ test "a note that's named twice doesn't make the fifth one of four" {
   expect spelled("Csus2add9") == "C D G"
   expect spelled("Dsus4add11") == "D G A"
 }
+
+test "a sign in brackets changes its number, and not the triad" {
+  expect spelled("C(-9)") == "C E (G) D♭"
+  expect spelled("C(+11)") == "C E (G) F♯"
+}
