@@ -236,3 +236,38 @@ test "a sign in brackets changes its number, and not the triad" {
   expect spelled("C(-9)") == "C E (G) D♭"
   expect spelled("C(+11)") == "C E (G) F♯"
 }
+
+// The ways to write a change when it's in brackets.
+fn bracketed(change: Str) -> List<Text> {
+  [change, change.replace("b", "-").replace("#", "+").replace("add", "")]
+}
+
+test "changes in brackets mean the same on any chord, however they're written" {
+  (first, _, _) = changes[each(0..changes.size)]
+  for (spellings, _) in kinds {
+    base = "C" + (spellings.split('|').list().last() else panic("a kind has a spelling"))
+
+    // The number in sus(2) says which kind of sus it is.
+    stem = if base.ends_with("sus") { "{base}4" } else { base }
+    for written in bracketed(first) {
+      name = "{stem}({written})"
+      expect (name, spelled(name)) == (name, spelled("{stem}({first})"))
+      for second in ["#5", "b9", "add13"] {
+        for pair in bracketed(second).map(it => "{stem}({written},{it})") {
+          expect (pair, spelled(pair)) == (pair, spelled("{stem}({first})({second})"))
+        }
+      }
+    }
+  }
+}
+
+test "a sign in brackets on any number adds that one note, or else the name isn't read" {
+  (triad, plain) = each(("C", [0, 4, 7]), ("Cm", [0, 3, 7]))
+  (sign, sharps) = each(("-", -1), ("+", 1))
+  for degree in 1..=13 {
+    chord = parse("{triad}({sign}{degree})") else continue
+    added = ([0, 2, 4, 5, 7, 9, 11][(degree - 1) % 7] + sharps).floor_mod(12)
+    expect chord.has(added)
+    expect notes_above(chord, 0).all((note, _) => note == added or plain.has(note))
+  }
+}
