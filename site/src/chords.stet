@@ -125,7 +125,7 @@ fn Chord.include(edit self, note: Note, is_essential: Bool) {
 
 // These are applied in order, so a longer spelling comes before any that's part of it.
 const synonyms: List<(Text, Text)> = [
-  ("♯", "#"), ("♭", "b"), ("(", ""), (")", ""), (",", ""), ("omit", "no"),
+  ("♯", "#"), ("♭", "b"), ("(", ""), (")", ""), ("omit", "no"),
   ("major", "M"), ("maj", "M"), ("Maj", "M"), ("MAJ", "M"),
   ("Δ7", "M7"), ("Δ9", "M9"), ("Δ13", "M13"), ("Δ", "M7"),
   ("minor", "m"), ("min", "m"), ("7-5", "7b5"), ("7-9", "7b9"), ("-", "m"),
@@ -134,7 +134,15 @@ const synonyms: List<(Text, Text)> = [
 ]
 
 fn plainly_spelled(quality: Str) -> Text {
-  var plain = quality.replace("sus(", "sus")
+  // Each change in a list is read as if it had brackets of its own.
+  var plain = quality.replace(",", "(")
+
+  // There a sign belongs to its number, so C(-9) has a flat ninth, while C-9 is minor.
+  for digit in 1..=9 {
+    plain = plain.replace("(-{digit}", "(b{digit}").replace("(+{digit}", "(#{digit}")
+  }
+
+  plain = plain.replace("sus(", "sus")
 
   // Any other number in brackets is an added note, so C(9) has no seventh.
   for digit in ["1", "2", "4", "6", "9"] { plain = plain.replace("({digit}", "(add{digit}") }
