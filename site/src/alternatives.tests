@@ -27,3 +27,9 @@ test "a pin is set aside while it would break a rule" {
   tab.click("Barres")
   expect tab.is_visible("Am: 5 7 7 5 5 5")
 }
+
+test "a pin stays when a setting lets in easier shapes" {
+  tab = open_song("Cm7")
+  for label in ["Barres", "Other shapes", "x 3 1 3 x 3", "Barres"] { tab.click(label) }
+  expect tab.is_visible("Cm7: x 3 1 3 x 3") and tab.count(css(".pinned")) == 1
+}
