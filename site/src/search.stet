@@ -11,6 +11,12 @@ const most_candidates = 24
 
 pub data Candidate { shape: Shape, effort: Int }
 
+// The shape keeps the rules, and has the fingers that are chosen for its frets.
+pub spec fn is_playable(shape: Shape, chord: Chord, setup: Setup) -> Bool {
+  rules.keeps_the_rules(shape, chord, setup)
+    and fingering.finger(frets_of(shape, setup.capo), setup) == shape
+}
+
 // The easiest shapes, with the easiest of all first.
 pub fn candidates(chord: Chord, setup: Setup) -> List<Candidate> {
   claim every candidate in result { rules.keeps_the_rules(candidate.shape, chord, setup) }

@@ -61,6 +61,15 @@ spec fn keeps_its_pin(name: Str, shape: Shape, setup: Setup, pins: Pins) -> Bool
   }
 }
 
+// Some shape has the pin's tab and can be played, however many others are easier.
+spec fn has_playable_pin(name: Str, setup: Setup, pins: Pins) -> Bool {
+  opaque
+
+  chords.parse(name) is some(chord) and any shape: Shape {
+    search.is_playable(shape, chord, setup) and pins.get(name) == shape.tab(setup.capo)
+  }
+}
+
 spec fn was_found(name: Str, choice: Candidate?, setup: Setup) -> Bool {
   opaque
 
@@ -100,6 +109,12 @@ pub fn arrange(names: [Text], setup: Setup, pins: Pins, catalog: Catalog) -> Lis
   claim every step in result { is_faithful(step, setup) and sounds_its_shape(step, setup) }
   claim every step in result {
     if step.shape is some(shape) { keeps_its_pin(step.name, shape, setup, pins) }
+  }
+
+  claim every step in result {
+    if has_playable_pin(step.name, setup, pins) {
+      step.shape?.tab(setup.capo) == pins.get(step.name)
+    }
   }
 
   claim any way: List<Candidate?> { is_easiest(result, way, names, setup, pins) }
