@@ -11,10 +11,17 @@ const most_candidates = 24
 
 pub data Candidate { shape: Shape, effort: Int }
 
-// The shape keeps the rules, and has the fingers that are chosen for its frets.
-pub spec fn is_playable(shape: Shape, chord: Chord, setup: Setup) -> Bool {
-  rules.keeps_the_rules(shape, chord, setup)
-    and fingering.finger(frets_of(shape, setup.capo), setup) == shape
+// The tab is that of a shape that's offered, or of any other that keeps the rules with the fingers
+// that are chosen for its frets.
+pub spec fn can_play(tab: Str, chord: Chord, setup: Setup) -> Bool {
+  opaque
+
+  (any offered in candidates(chord, setup) { offered.shape.tab(setup.capo) == tab })
+    or any shape: Shape {
+      shape.tab(setup.capo) == tab
+        and rules.keeps_the_rules(shape, chord, setup)
+        and fingering.finger(frets_of(shape, setup.capo), setup) == shape
+    }
 }
 
 // The easiest shapes, with the easiest of all first.
@@ -24,12 +31,63 @@ pub fn candidates(chord: Chord, setup: Setup) -> List<Candidate> {
     candidate.effort == comfort.effort(candidate.shape, chord, setup)
   }
 
+  claim every candidate in result { all_candidates(chord, setup).has(candidate) }
+
   // A shape's frets are left out only if they get no fingering, or 24 others are at least as easy.
   claim result.size <= 24
   claim every shape: Shape {
     if rules.keeps_the_rules(shape, chord, setup)
         and fingered(frets_of(shape, setup.capo), chord, setup) is some(candidate) {
       is_kept_or_beaten(candidate, result)
+    }
+  }
+
+  easiest_few(all_candidates(chord, setup))
+}
+
+// The shapes that are written as `tab`, however many others are easier.
+pub fn with_tab(tab: Str, chord: Chord, setup: Setup) -> List<Candidate> {
+  claim every candidate in result {
+    rules.keeps_the_rules(candidate.shape, chord, setup)
+      and candidate.effort == comfort.effort(candidate.shape, chord, setup)
+      and candidate.shape.tab(setup.capo) == tab
+  }
+
+  claim if can_play(tab, chord, setup) { not result.is_empty() }
+
+  found = all_candidates(chord, setup)
+  prove every offered in candidates(chord, setup) { found.has(offered) }
+  prove every shape: Shape {
+    if rules.keeps_the_rules(shape, chord, setup)
+        and fingering.finger(frets_of(shape, setup.capo), setup) == shape {
+      fingered(frets_of(shape, setup.capo), chord, setup) is some(candidate)
+        and candidate.shape == shape
+        and found.has(candidate)
+    }
+  }
+
+  prove if can_play(tab, chord, setup) {
+    any candidate in found { candidate.shape.tab(setup.capo) == tab }
+  }
+
+  matching = found.filter(candidate => candidate.shape.tab(setup.capo) == tab)
+  prove every candidate in found {
+    if candidate.shape.tab(setup.capo) == tab { matching.has(candidate) }
+  }
+
+  matching
+}
+
+fn all_candidates(chord: Chord, setup: Setup) -> List<Candidate> {
+  claim every candidate in result {
+    rules.keeps_the_rules(candidate.shape, chord, setup)
+      and candidate.effort == comfort.effort(candidate.shape, chord, setup)
+  }
+
+  claim every shape: Shape {
+    if rules.keeps_the_rules(shape, chord, setup)
+        and fingered(frets_of(shape, setup.capo), chord, setup) is some(candidate) {
+      result.has(candidate)
     }
   }
 
@@ -41,7 +99,7 @@ pub fn candidates(chord: Chord, setup: Setup) -> List<Candidate> {
     has_a_pattern(shape, chord, setup)
   }
 
-  easiest_few(found)
+  found
 }
 
 fn fingered(frets: Frets, chord: Chord, setup: Setup) -> Candidate? {

@@ -24,7 +24,7 @@ pub live shape = @step?.shape
 pub live pitches = all_strings.map(string => @step?.pitches[string])
 
 pub fn set_line(line: Str) {
-  @searched = @searched.updated(names_in(line), @setup)
+  @searched = @searched.updated(names_in(line), @setup, @song.pins)
   @book.change(it => it.current.line = line)
 
   // If the line has shrunk, the place mustn't jump ahead when it grows again.

@@ -52,34 +52,22 @@ spec fn sounds_its_shape(step: Step, setup: Setup) -> Bool {
   every string in 0..string_count { step.pitches[string] == step.shape?.pitch(string, setup) }
 }
 
-// A pin is followed whenever it's of one of the shapes that were found.
-spec fn keeps_its_pin(name: Str, shape: Shape, setup: Setup, pins: Pins) -> Bool {
-  opaque
-
-  every found in search_for(name, setup) {
-    if pins.get(name) == found.shape.tab(setup.capo) { pins.get(name) == shape.tab(setup.capo) }
+// A pin is followed whenever it can be played.
+spec fn keeps_its_pin(step: Step, setup: Setup, pins: Pins) -> Bool {
+  if step.chord is some(chord)
+      and pins.get(step.name) is some(tab)
+      and search.can_play(tab, chord, setup) {
+    step.shape?.tab(setup.capo) == tab
   }
 }
 
-// Some shape has the pin's tab and can be played, however many others are easier.
-spec fn has_playable_pin(name: Str, setup: Setup, pins: Pins) -> Bool {
-  opaque
-
-  chords.parse(name) is some(chord) and any shape: Shape {
-    search.is_playable(shape, chord, setup) and pins.get(name) == shape.tab(setup.capo)
-  }
-}
-
-spec fn was_found(name: Str, choice: Candidate?, setup: Setup) -> Bool {
-  opaque
-
-  chosen = choice else return search_for(name, setup).is_empty()
-  search_for(name, setup).has(chosen)
-}
-
+// The search's claims can be used only where it's known to return.
 spec fn may_choose(name: Str, choice: Candidate?, setup: Setup, pins: Pins) -> Bool {
-  was_found(name, choice, setup)
-    and if choice is some(chosen) { keeps_its_pin(name, chosen.shape, setup, pins) }
+  opaque
+
+  found = search_for(name, pins.get(name), setup)
+  search_for(name, pins.get(name), setup) returns _
+    and if choice is some(chosen) { found.has(chosen) } else { found.is_empty() }
 }
 
 spec fn is_way_to_play(names: [Text], way: [Candidate?], setup: Setup, pins: Pins) -> Bool {
@@ -107,16 +95,7 @@ spec fn is_easiest(
 pub fn arrange(names: [Text], setup: Setup, pins: Pins, catalog: Catalog) -> List<Step> {
   claim result.size == names.size and every at in 0..names.size { result[at].name == names[at] }
   claim every step in result { is_faithful(step, setup) and sounds_its_shape(step, setup) }
-  claim every step in result {
-    if step.shape is some(shape) { keeps_its_pin(step.name, shape, setup, pins) }
-  }
-
-  claim every step in result {
-    if has_playable_pin(step.name, setup, pins) {
-      step.shape?.tab(setup.capo) == pins.get(step.name)
-    }
-  }
-
+  claim every step in result { keeps_its_pin(step, setup, pins) }
   claim any way: List<Candidate?> { is_easiest(result, way, names, setup, pins) }
 
   options = options_for_each(names, setup, pins, catalog)
@@ -126,29 +105,36 @@ pub fn arrange(names: [Text], setup: Setup, pins: Pins, catalog: Catalog) -> Lis
     if is_way_to_play(names, other, setup, pins) { lineup.is_lineup(options, other) }
   }
 
-  steps = List.filled_by(names.size, at => step_for(names[at], way[at], setup))
+  steps = List.filled_by(names.size, at => step_for(names[at], way[at], setup, pins))
   prove is_easiest(steps, way, names, setup, pins)
   steps
 }
 
-fn step_for(name: Str, choice: Candidate?, setup: Setup) -> Step {
-  proved require was_found(name, choice, setup)
+fn step_for(name: Str, choice: Candidate?, setup: Setup, pins: Pins) -> Step {
+  proved require may_choose(name, choice, setup, pins)
   claim result.name == name and result.shape == choice?.shape
   claim is_faithful(result, setup) and sounds_its_shape(result, setup)
+  claim keeps_its_pin(result, setup, pins)
 
   shape = choice?.shape
   pitches = all_strings.map(string => shape?.pitch(string, setup))
   prove every string in 0..string_count {
     if pitches[string] is some(pitch) { names_a_chord_with(name, pitch) }
   } by {
-    is_in_its_chord(name, choice, setup, string)
+    is_in_its_chord(name, choice, setup, pins, string)
   }
 
   Step { name, chord: chords.parse(name), shape, pitches }
 }
 
-proof fn is_in_its_chord(name: Str, choice: Candidate?, setup: Setup, string: StringIndex) {
-  require was_found(name, choice, setup)
+proof fn is_in_its_chord(
+  name: Str,
+  choice: Candidate?,
+  setup: Setup,
+  pins: Pins,
+  string: StringIndex,
+) {
+  require may_choose(name, choice, setup, pins)
   claim if choice?.shape.pitch(string, setup) is some(pitch) { names_a_chord_with(name, pitch) }
 
   if choice is some(chosen) and chords.parse(name) is some(chord) {
@@ -176,19 +162,9 @@ fn options_for_each(
   for at, name in names {
     options.push(match names[..at].find(name) {
       some(earlier) => options[earlier]
-      none => options_for(name, setup, pins, catalog)
+      none => catalog.candidates(name, pins.get(name), setup)
     })
   }
 
   options
-}
-
-// A pin only narrows the choice. One that doesn't suit this setup is ignored.
-fn options_for(name: Str, setup: Setup, pins: Pins, catalog: Catalog) -> List<Candidate> {
-  claim are_shapes_for(name, result, setup, pins)
-
-  candidates = catalog.candidates(name, setup)
-  tab = pins.get(name) else return candidates
-  pinned = candidates.filter(candidate => candidate.shape.tab(setup.capo) == tab)
-  if pinned.is_empty() { candidates } else { pinned }
 }
