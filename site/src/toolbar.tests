@@ -61,3 +61,17 @@ test "a song opens at its first chord, and an untouched example isn't kept as on
   for label in ["Songs", "Campfire", "Songs"] { tab.click(label) }
   expect tab.texts(css("h2")) == ["G"] and tab.count(css("[role=menuitem]")) == 6
 }
+
+test "her song outlasts an evening of trying the examples with a capo" {
+  set_time_limit(120s)
+  tab = open_song("Am F")
+  for capo in [1, 2] {
+    for example in Example.all {
+      for label in ["Songs", example.title] { tab.click(label) }
+      for _ in 0..capo { tab.click("Raise the capo") }
+    }
+  }
+
+  tab.click("Songs")
+  expect tab.is_visible("Am F")
+}
