@@ -24,8 +24,26 @@ pub data Songbook { current: Song = Example.walking.song(), earlier: List<Song> 
 
 pub Songbook is Json
 
-// Opening an example or a link mustn't cost someone the song that they were writing.
+// It has some text, and isn't just one of the examples.
+spec fn is_own_work(song: Song) -> Bool {
+  not song.line.is_blank() and every example in Example.all {
+    song.line != example.line
+      or song.setup.tuning != example.tuning.pitches
+      or song.setup.capo != 0
+      or song.pins.size > 0
+  }
+}
+
+spec fn Songbook.has(self, song: Song) -> Bool { @current == song or @earlier.has(song) }
+
 pub fn Songbook.open(edit self, song: Song) {
+  // Opening a song never costs someone one that they wrote.
+  claim @current == song
+  claim if is_own_work(old @current) { @has(old @current) }
+  claim every kept in old @earlier {
+    if is_own_work(kept) { @has(kept) }
+  }
+
   leaving = replace(edit @current, song)
   @earlier.retain(other => other != song and other != leaving)
   is_example = Example.all.any(example => example.song() == leaving)
