@@ -4,8 +4,6 @@ import ./setup { Setup }
 import ./song { Song }
 import ./tunings { NamedTuning }
 
-const most_earlier_songs = 8
-
 pub table Example | title: Str     | line: Str                                | tuning: NamedTuning {
   walking         | "Walking down" | "C G/B Am Em F C/G Dm7 G7"               | :standard
   campfire        | "Campfire"     | "G D Em C G Dsus4 D G"                   | :standard
@@ -49,6 +47,5 @@ pub fn Songbook.open(edit self, song: Song) {
   is_example = Example.all.any(example => example.song() == leaving)
   if leaving != song and not is_example and not leaving.line.is_blank() {
     @earlier.insert(0, leaving)
-    @earlier.truncate(most_earlier_songs)
   }
 }

@@ -8,8 +8,8 @@ fn earlier_after(lines: Str) -> Text {
   book.earlier.map(song => song.line).join(",")
 }
 
-test "the last eight songs that were left are kept, with the latest first" {
-  expect earlier_after("A,B,C,D,E,F,G,Am,Bm,Cm") == "Bm,Am,G,F,E,D,C,B"
+test "all the songs that were left are kept, with the latest first" {
+  expect earlier_after("A,B,C,D,E,F,G,Am,Bm,Cm") == "Bm,Am,G,F,E,D,C,B,A"
 }
 
 test "a song that's open, repeated or blank takes no place among them" {

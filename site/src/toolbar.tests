@@ -75,3 +75,15 @@ test "her song outlasts an evening of trying the examples with a capo" {
   tab.click("Songs")
   expect tab.is_visible("Am F")
 }
+
+test "the oldest of many songs can be reached on a phone" {
+  tab = open_tab("/")
+  tab.resize(360, 640)
+  songs = List.filled_by(60, at => "\{\"line\":\"Am {at}\"}")
+  tab.store(:local, "songbook", "\{\"earlier\":[{songs.join(",")}]}")
+  tab.click("Songs")
+  menu = tab.bounding_box(css("[role=menu]"))
+  expect 0.0 <= menu.y and menu.y + menu.height <= 640.0
+  tab.click("Am 59")
+  expect tab.value("Chords") == "Am 59"
+}
