@@ -87,3 +87,9 @@ test "the oldest of many songs can be reached on a phone" {
   tab.click("Am 59")
   expect tab.value("Chords") == "Am 59"
 }
+
+test "an example doesn't ask for a barre after she has turned them off" {
+  tab = open_song("Am")
+  for label in ["Barres", "Songs", "Walking down"] { tab.click(label) }
+  expect not tab.is_checked("Barres") and tab.is_visible("F: x x 3 2 1 1")
+}
