@@ -93,3 +93,20 @@ test "an example doesn't ask for a barre after she has turned them off" {
   for label in ["Barres", "Songs", "Walking down"] { tab.click(label) }
   expect not tab.is_checked("Barres") and tab.is_visible("F: x x 3 2 1 1")
 }
+
+test "every example is fitted to her hand, which doesn't make it a song of her own" {
+  set_time_limit(120s)
+  (reach, barres) = (each(1..=6), each(true, false))
+  setup = "\{\"capo\":2,\"reach\":{reach},\"allows_barres\":{barres}}"
+  tab = open_tab("/")
+  tab.store(:local, "songbook", "\{\"current\":\{\"line\":\"Am\",\"setup\":{setup}}}")
+  for example in Example.all {
+    for label in ["Songs", example.title] { tab.press_in(label, "enter") }
+    expect tab.value("Chords") == example.line and tab.texts(css(".capo output")) == ["None"]
+    expect tab.texts(css(".reach output")) == [reach.with_noun("fret", "frets")]
+    expect tab.is_checked("Barres") == barres
+  }
+
+  tab.press_in("Songs", "enter")
+  expect tab.texts(css("[role=menuitem] .title"))[Example.all.size..] == ["Am"]
+}
