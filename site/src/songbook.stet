@@ -13,8 +13,9 @@ pub table Example | title: Str     | line: Str                                | 
   garage          | "Garage"       | "D5 F5 G5 D5 Bb5 C5"                     | :drop_d
 }
 
-pub fn Example.song(self) -> Song {
-  Song { line: @line, setup: Setup { tuning: @tuning.pitches } }
+// An example sets up the guitar, and leaves the reach and the barres as the player has them.
+pub fn Example.song(self, hand: Setup = Setup {}) -> Song {
+  Song { line: @line, setup: Setup { ..hand, tuning: @tuning.pitches, capo: 0 } }
 }
 
 // `earlier` has the latest first.
@@ -44,7 +45,7 @@ pub fn Songbook.open(edit self, song: Song) {
 
   leaving = replace(edit @current, song)
   @earlier.retain(other => other != song and other != leaving)
-  is_example = Example.all.any(example => example.song() == leaving)
+  is_example = Example.all.any(example => example.song(hand: leaving.setup) == leaving)
   if leaving != song and not is_example and not leaving.line.is_blank() {
     @earlier.insert(0, leaving)
   }

@@ -14,7 +14,9 @@ pub view Toolbar() {
       view label() {
         <Icon name={icons.list_music}/><span class="wide-only">"Songs"</span>
       }
-      for example in Example.all { <SongItem title={example.title} song={example.song()}/> }
+      for example in Example.all {
+        <SongItem title={example.title} song={example.song(hand: session.setup)}/>
+      }
       if not session.earlier_songs.is_empty() { <hr/> <p class="muted">"Your earlier songs"</p> }
       for at, song in session.earlier_songs key at { <SongItem title={song.line} song={song}/> }
     </menus.Menu>
