@@ -34,3 +34,10 @@ test "however a stroke is cut into moves, each string is struck once" (moves: [(
   expect strings(strikes + pick.lift()) == [0, 1, 2, 3, 4, 5]
   expect strikes.all(strike => 0.0 <= strike.attack.force <= 1.0 and 0.0 <= strike.delay <= 0.1)
 }
+
+test "a flick after a rest sounds from the bass up" {
+  var pick = Pick { y: 73.0, time: 0.0 }
+  thick = pick.move_to(175.0, 300.0)
+  thin = pick.move_to(277.0, 316.0)
+  expect thick[2].delay <= 0.016 + thin[0].delay + 0.000001
+}
