@@ -41,3 +41,17 @@ test "a flick after a rest sounds from the bass up" {
   thin = pick.move_to(277.0, 316.0)
   expect thick[2].delay <= 0.016 + thin[0].delay + 0.000001
 }
+
+test "on any path, strings sound in the order that they were crossed, and soon" (
+  moves: [(u8, u8)],
+) {
+  var pick = Pick { y: 56.0, time: 0.0 }, now = 0.0, last_heard = 0.0
+  for (height, milliseconds) in moves {
+    now += F64(milliseconds)
+    for strike in pick.move_to(50.0 + F64(height), now) {
+      heard = now + 1000.0 * strike.delay
+      expect heard >= last_heard - 0.001 and 0.0 <= strike.delay <= 0.1001
+      last_heard = heard
+    }
+  }
+}
