@@ -6,8 +6,8 @@ import ./synth { Attack, Direction }
 // `delay` is in seconds. It spreads out the strings that one move of the pointer crossed.
 pub data Strike { string: StringIndex, attack: Attack, delay: F64 = 0.0 }
 
-// Where a pointer was last seen, and when, in milliseconds.
-pub data Pick { y: F64, time: F64, has_struck: Bool = false }
+// Where a pointer was last seen and when, and when its latest strike is due, in milliseconds.
+pub data Pick { y: F64, time: F64, last_due: F64? = none }
 
 // In strings a second. The ear hears ratios, so the force goes by the speed's logarithm.
 const slowest_speed = 6.0
@@ -18,14 +18,23 @@ pub fn Pick.move_to(edit self, y: F64, time: F64) -> List<Strike> {
   seconds = (time - @time).clamp(4.0, 100.0) / 1000.0
   speed = (y - @y).abs() / string_gap / seconds
   crossed = all_strings.filter(string => (@y < string_y(string)) != (y < string_y(string)))
-  strikes = sweep(crossed, if y > @y { :down } else { :up }, speed)
-  self = Pick { y, time, has_struck: @has_struck or not strikes.is_empty() }
+  var strikes = sweep(crossed, if y > @y { :down } else { :up }, speed)
+
+  // A fast move mustn't overtake the strikes that a slower one left waiting.
+  waiting = ((@last_due else time) - time) / 1000.0
+  for edit strike in strikes {
+    strike.delay = max(strike.delay, waiting)
+    @last_due = time + 1000.0 * strike.delay
+  }
+
+  @y = y
+  @time = time
   strikes
 }
 
 // A press that has crossed no string is a tap, which plucks the one that it's on.
 pub fn Pick.lift(self) -> List<Strike> {
-  if @has_struck { return [] }
+  if @last_due is not none { return [] }
   under =
     all_strings.filter(string => -string_gap / 2.0 <= @y - string_y(string) < string_gap / 2.0)
   sweep(under, :down, 25.0)
