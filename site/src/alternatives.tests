@@ -1,4 +1,4 @@
-import test_tabs { css }
+import test_tabs { css, open_tab }
 import ./ear { Ear, heard, open_song }
 import ./speaker { Speaker }
 
@@ -32,4 +32,13 @@ test "a pin stays when a setting lets in easier shapes" {
   tab = open_song("Cm7")
   for label in ["Barres", "Other shapes", "x 3 1 3 x 3", "Barres"] { tab.click(label) }
   expect tab.is_visible("Cm7: x 3 1 3 x 3") and tab.count(css(".pinned")) == 1
+}
+
+test "the shapes don't come back by themselves, after another tab has emptied the line" {
+  tab = open_song("Am")
+  other = open_tab("/")
+  tab.click("Other shapes")
+  other.type("Chords", "")
+  tab.type("Chords", "G")
+  expect tab.count(css("dialog")) == 0
 }
