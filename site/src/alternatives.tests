@@ -1,3 +1,4 @@
+import codec
 import test_tabs { css, open_tab }
 import ./ear { Ear, heard, open_song }
 import ./speaker { Speaker }
@@ -41,4 +42,20 @@ test "the shapes don't come back by themselves, after another tab has emptied th
   other.type("Chords", "")
   tab.type("Chords", "G")
   expect tab.count(css("dialog")) == 0
+}
+
+test "the shapes stay open just as long as their chord does" {
+  tab = open_song("Am")
+  tab.click("Other shapes")
+  (line, by_link) = (each("", "H", "G", "C13b9#9#11", "Am G"), each(true, false))
+  for shown in [line, "Am"] {
+    song = "\{\"line\":\"{shown}\"}"
+    if by_link {
+      tab.visit("/#{codec.base64(song)}")
+    } else {
+      tab.store(:local, "songbook", "\{\"current\":{song}}")
+    }
+
+    expect tab.texts(css("dialog h2")).join("") == if line == "Am G" { "Shapes for Am" } else { "" }
+  }
 }
