@@ -11,6 +11,13 @@ pub view Caption() {
   var is_choosing = false
   live is_stuck = session.steps.size < 2
 
+  // Another tab or a link can change the chord while its shapes are showing.
+  task close_old_choices {
+    restart on session.step?.name
+
+    @is_choosing = false
+  }
+
   <section class="caption" aria-label="Current chord">
     <div class="holding" role="status">
       if session.step is some(step) {
