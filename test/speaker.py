@@ -57,12 +57,15 @@ class Page:
 
     def drag(self):
         """Crosses all six strings in one slow move, which spreads them 17 ms apart."""
+        for kind, y in [("mousePressed", 73), ("mouseMoved", 277), ("mouseReleased", 277)]:
+            self.mouse(kind, y)
+
+    def mouse(self, kind, y, button="left"):
         box = self.run("document.querySelector('.strings').getBoundingClientRect().toJSON()")
         scale = box["width"] / 1400
-        for kind, y in [("mousePressed", 73), ("mouseMoved", 277), ("mouseReleased", 277)]:
-            point = {"x": box["x"] + 400 * scale, "y": box["y"] + y * scale}
-            self.call("Input.dispatchMouseEvent", type=kind, button="left", **point)
-            time.sleep(0.15)
+        point = {"x": box["x"] + 400 * scale, "y": box["y"] + y * scale}
+        self.call("Input.dispatchMouseEvent", type=kind, button=button, **point)
+        time.sleep(0.15)
 
     def step_to(self, name):
         self.press(" ", "Space")
@@ -98,6 +101,12 @@ class Speaker(unittest.TestCase):
         page = Page("C13b9#9#11")
         page.strum()
         page.drag()
+        self.assertEqual(peak(page.finish()), 0)
+
+    def test_a_mouse_whose_release_was_missed_doesnt_strum_as_it_passes(self):
+        page = Page("E")
+        page.mouse("mousePressed", 40)
+        page.mouse("mouseMoved", 277, button="none")
         self.assertEqual(peak(page.finish()), 0)
 
     def test_damped_strings_fall_silent_however_often_they_were_plucked(self):
