@@ -2,6 +2,7 @@
 """Plays the built page in Chromium, and measures the sound that its real speaker makes."""
 import base64
 import cmath
+import itertools
 import json
 import math
 import os
@@ -108,6 +109,20 @@ class Speaker(unittest.TestCase):
         page.mouse("mousePressed", 40)
         page.mouse("mouseMoved", 277, button="none")
         self.assertEqual(peak(page.finish()), 0)
+
+    def test_however_a_stroke_began_only_a_held_button_strums(self):
+        for start, moves in itertools.product([40, 310], [[], [5], [5, -5]]):
+            page = Page("E")
+            page.mouse("mousePressed", start)
+            for move in moves:
+                page.mouse("mouseMoved", start + move)
+            for y in [350 - start, start, 158]:
+                page.mouse("mouseMoved", y, button="none")
+            page.wait(0.5)
+            page.drag()
+            sound = page.finish()
+            self.assertEqual(peak(sound, 0, 0.5), 0)
+            self.assertGreater(peak(sound, 0.5), AUDIBLE)
 
     def test_damped_strings_fall_silent_however_often_they_were_plucked(self):
         for strums in [1, 3]:
