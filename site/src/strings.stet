@@ -1,4 +1,5 @@
 // What the strings are doing. All of the page's sound starts in `play`.
+import browser
 import ./neck
 import ./pick { Pick, Strike }
 import ./session
@@ -86,6 +87,11 @@ pub fn press(event: PointerEvent) {
 
 pub fn drag(event: PointerEvent) {
   var held = @picks.get(event.id) else return
+  if not is_held(event) {
+    cancel(event)
+    return
+  }
+
   strikes = held.move_to(drawing_y(event), event.time_stamp)
   @picks[event.id] = held
   play(strikes)
@@ -103,6 +109,11 @@ task drop_picks {
     await Window.wait_for(["blur"])
     @picks = Map()
   }
+}
+
+// A mouse button's release can go unreported, as when a context menu takes it.
+fn is_held(event: PointerEvent) -> Bool {
+  event.touch or browser.event_of(event.handle)?.as<browser.PointerEvent>()?.buttons != 0
 }
 
 fn drawing_y(event: PointerEvent) -> F64 { event.y * neck.width / event.width }
