@@ -151,3 +151,21 @@ test "whatever is done, every string that's sounding is in the chord that's show
     expect sounding.is_empty() == (tab.count(css("h2.silent")) == 1)
   }
 }
+
+test "a number key plucks that string, as a click on it does" {
+  tab = open_song("C")
+  for number in 1..=6 { tab.press("{number}") }
+  expect heard() == "E4 C4 G3 E3 C3"
+  tab.press_in("Chords", "5")
+  expect strikes().size == 5
+}
+
+test "with Shift, the arrows strum slowly and softly" {
+  tab = open_song("D")
+  for key in ["shift+down", "shift+up", "down"] { tab.press(key) }
+  expect heard() == "D3 A3 D4 F♯4 F♯4 D4 A3 D3 D3 A3 D4 F♯4"
+  for gentle in [strikes()[3], strikes()[7]] {
+    expect gentle.attack.force < strikes()[11].attack.force / 2.0
+    expect gentle.delay > 2.0 * strikes()[11].delay
+  }
+}
