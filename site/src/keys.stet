@@ -3,9 +3,11 @@ import page
 import widgets/dialog
 import widgets/shortcuts { Command }
 import ./session
+import ./setup { StringIndex }
 import ./strings
+import ./synth { Direction }
 
-type Action = next | previous | first | strum_down | strum_up | help
+type Action = next | previous | first | strum(Direction) | brush(Direction) | pluck(StringIndex) | help
 
 const commands: List<Command<Action>> = [
   Command { id: :next, label: "Next chord", keys: "space" },
@@ -13,8 +15,16 @@ const commands: List<Command<Action>> = [
   Command { id: :previous, label: "Previous chord", keys: "shift+space" },
   Command { id: :previous, label: "Previous chord", keys: "left" },
   Command { id: :first, label: "First chord", keys: "home" },
-  Command { id: :strum_down, label: "Strum down", keys: "down" },
-  Command { id: :strum_up, label: "Strum up", keys: "up" },
+  Command { id: :strum(:down), label: "Strum down", keys: "down" },
+  Command { id: :strum(:up), label: "Strum up", keys: "up" },
+  Command { id: :brush(:down), label: "Strum down softly", keys: "shift+down" },
+  Command { id: :brush(:up), label: "Strum up softly", keys: "shift+up" },
+  Command { id: :pluck(5), label: "Pluck string 1, the thinnest", keys: "1" },
+  Command { id: :pluck(4), label: "Pluck string 2", keys: "2" },
+  Command { id: :pluck(3), label: "Pluck string 3", keys: "3" },
+  Command { id: :pluck(2), label: "Pluck string 4", keys: "4" },
+  Command { id: :pluck(1), label: "Pluck string 5", keys: "5" },
+  Command { id: :pluck(0), label: "Pluck string 6, the thickest", keys: "6" },
   Command { id: :help, label: "How to play", keys: "?" },
 ]
 
@@ -31,8 +41,9 @@ pub fn press(event: KeyEvent) {
     :next => session.step_by(1)
     :previous => session.step_by(-1)
     :first => session.go_to(0)
-    :strum_down => strings.strum(:down)
-    :strum_up => strings.strum(:up)
+    :strum(direction) => strings.strum(direction)
+    :brush(direction) => strings.strum(direction, speed: 14.0)
+    :pluck(string) => strings.tap(string)
     :help => show_help()
   }
 }

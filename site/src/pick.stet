@@ -37,8 +37,10 @@ pub fn Pick.lift(self) -> List<Strike> {
   if @last_due is not none { return [] }
   under =
     all_strings.filter(string => -string_gap / 2.0 <= @y - string_y(string) < string_gap / 2.0)
-  sweep(under, :down, 25.0)
+  tap(under)
 }
+
+pub fn tap(strings: [StringIndex]) -> List<Strike> { sweep(strings, :down, 25.0) }
 
 // Strikes neighboring strings in turn, at a speed in strings a second.
 pub fn sweep(strings: [StringIndex], direction: Direction, speed: F64) -> List<Strike> {

@@ -3,7 +3,7 @@ import browser
 import ./neck
 import ./pick { Pick, Strike }
 import ./session
-import ./setup { all_strings, string_count }
+import ./setup { StringIndex, all_strings, string_count }
 import ./shiver { Ring }
 import ./song { Step }
 import ./speaker { Speaker }
@@ -78,6 +78,8 @@ pub fn strum(direction: Direction, speed: F64 = 55.0) {
     pick.sweep(all_strings.filter(string => session.pitches[string] is not none), direction, speed)
   )
 }
+
+pub fn tap(string: StringIndex) { play(pick.tap([string])) }
 
 pub fn press(event: PointerEvent) {
   if event.button != 0 { return }
