@@ -7,7 +7,14 @@ import ./setup { StringIndex }
 import ./strings
 import ./synth { Direction }
 
-type Action = next | previous | first | strum(Direction) | brush(Direction) | pluck(StringIndex) | help
+type Action =
+  | next
+  | previous
+  | first
+  | strum(Direction)
+  | brush(Direction)
+  | pluck(StringIndex)
+  | help
 
 const commands: List<Command<Action>> = [
   Command { id: :next, label: "Next chord", keys: "space" },

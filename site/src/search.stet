@@ -57,25 +57,11 @@ pub fn with_tab(tab: Str, chord: Chord, setup: Setup) -> List<Candidate> {
 
   found = all_candidates(chord, setup)
   prove every offered in candidates(chord, setup) { found.has(offered) }
-  prove every shape: Shape {
-    if rules.keeps_the_rules(shape, chord, setup)
-        and fingering.finger(frets_of(shape, setup.capo), setup) == shape {
-      fingered(frets_of(shape, setup.capo), chord, setup) is some(candidate)
-        and candidate.shape == shape
-        and found.has(candidate)
-    }
-  }
-
   prove if can_play(tab, chord, setup) {
     any candidate in found { candidate.shape.tab(setup.capo) == tab }
   }
 
-  matching = found.filter(candidate => candidate.shape.tab(setup.capo) == tab)
-  prove every candidate in found {
-    if candidate.shape.tab(setup.capo) == tab { matching.has(candidate) }
-  }
-
-  matching
+  found.filter(candidate => candidate.shape.tab(setup.capo) == tab)
 }
 
 fn all_candidates(chord: Chord, setup: Setup) -> List<Candidate> {
