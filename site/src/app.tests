@@ -62,6 +62,44 @@ test "a name that's unknown, and a chord with no shape, are marked" {
   expect caption(tab).contains("No shape was found") and tab.count(css(".string.silent")) == 6
 }
 
+fn cards(tab: BrowserTab) -> List<Text> {
+  List.filled_by(tab.count(css(".chord")), at => tab.name_of(css("li:nth-child({at + 1}) .chord")))
+}
+
+test "chords with dashes between them get the same cards and shapes as with spaces" {
+  (dashed, spaced) = each(
+    ("C--G--Am--F", "C G Am F"),
+    ("C-G-Am-F-", "C G Am F"),
+    ("C -- G", "C G"),
+    ("--C---G--", "C G"),
+    ("C-G-", "C G"),
+  )
+  tab = open_tab("/")
+  tab.type("Chords", spaced)
+  expected = cards(tab)
+  tab.type("Chords", dashed)
+  expect tab.texts(css(".chord strong")).join(" ") == spaced and cards(tab) == expected
+}
+
+test "a dash that's part of a name still means minor, or flat" {
+  (line, expected) = each(
+    ("C-7--F7", "C-7 C · E♭|F7 F · A ·"),
+    ("C7(-9)--F", "C7(-9) C · E · G · B♭ · D♭|F F · A ·"),
+    ("C- F- G7", "C- C · E♭|F- F · A♭|G7 G · B ·"),
+    ("Dm7 G7 C-", "Dm7 D · F ·|G7 G · B ·|C- C · E♭"),
+    ("D-7-G7-C", "D-7 D · F ·|G7 G · B ·|C C · E ·"),
+  )
+  tab = open_tab("/")
+  tab.type("Chords", line)
+  tab.press("enter")
+  beginnings = expected.split('|').list()
+  expect tab.count(css(".chord")) == beginnings.size
+  for beginning in beginnings {
+    expect caption(tab).starts_with(beginning)
+    tab.press("space")
+  }
+}
+
 test "the place survives a line that shrinks, or is emptied" {
   tab = open_tab("/")
   tab.press("left")

@@ -32,3 +32,7 @@ test "a bracket that's left open, or that goes round several names, joins none o
   expect names_in("C7( F G") == ["C7(", "F", "G"]
   expect names_in("(C F G) A (D E A)") == ["(C", "F", "G)", "A", "(D", "E", "A)"]
 }
+
+test "dashes between chords, or after the last of a chain, don't make them minor" {
+  expect names_in(each("C--G--Am--F", "C-G-Am-F-")) == ["C", "G", "Am", "F"]
+}
