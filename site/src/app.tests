@@ -84,7 +84,7 @@ test "chords with dashes between them get the same cards and shapes as with spac
 test "a dash that's part of a name still means minor, or flat" {
   (line, expected) = each(
     ("C-7--F7", "C-7 C · E♭|F7 F · A ·"),
-    ("C7(-9)--F", "C7(-9) C · E · G · B♭ · D♭|F F · A ·"),
+    ("C7(-9)--F", "C7(-9) C · E · B♭ · D♭ (without G)|F F · A ·"),
     ("C- F- G7", "C- C · E♭|F- F · A♭|G7 G · B ·"),
     ("Dm7 G7 C-", "Dm7 D · F ·|G7 G · B ·|C- C · E♭"),
     ("D-7-G7-C", "D-7 D · F ·|G7 G · B ·|C C · E ·"),

@@ -6,7 +6,15 @@ const gaps: List<Text> = [" ", "\n", "\t", "\u{a0}", "|", " || ", ",", ", ", "-"
 
 test "names come back whole and in order, whatever is between them" (picks: [(u8, u8)]) {
   line = picks.map(((name, gap)) => names[name % names.size] + gaps[gap % gaps.size]).join("")
-  expect names_in("{line}G") == picks.map(((name, _)) => names[name % names.size]) + ["G"]
+  expected = List<Text>.filled_by(picks.size, at => {
+    name = names[picks[at].0 % names.size]
+
+    // In a chain, a dash after a name is a separator.
+    is_in_chain = picks[max(at - 1, 0)..=at].any(((_, gap)) => gaps[gap % gaps.size] == "-")
+    if name == "Bb-" and is_in_chain { "Bb" } else { name }
+  })
+
+  expect names_in("{line}G") == expected + ["G"]
 }
 
 test "a space in brackets doesn't cut a name in two" {
