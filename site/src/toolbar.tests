@@ -1,6 +1,7 @@
 import codec
-import test_tabs { css, open_tab }
-import ./ear { open_song }
+import test_tabs { BrowserTab, css, open_tab }
+import ./ear { Ear, heard, open_song }
+import ./speaker { Speaker }
 
 with test_tabs
 
@@ -109,4 +110,60 @@ test "every example is fitted to her hand, which doesn't make it a song of her o
 
   tab.press_in("Songs", "enter")
   expect tab.texts(css("[role=menuitem] .title"))[Example.all.size..] == ["Am"]
+}
+
+fn choose(tab: BrowserTab, item: Str) {
+  for label in ["Songs", item] { tab.click(label) }
+}
+
+// Opens Songs to read them, and closes it again.
+fn earlier_songs(tab: BrowserTab) -> List<Text> {
+  tab.click("Songs")
+  titles = tab.texts(css("[role=menuitem] .title"))
+  tab.press("escape")
+  titles[Example.all.size..]
+}
+
+fn settings_shown(tab: BrowserTab) -> Text {
+  (capo, reach) = (tab.texts(css(".capo output"))[0], tab.texts(css(".reach output"))[0])
+  "{tab.name_of(css(".presets"))}, capo {capo}, {reach}, barres {tab.is_checked("Barres")}"
+}
+
+test "she starts a second song, and the first keeps its tuning, capo and pin"
+    with Speaker = Ear {} {
+  tab = open_song("Am F C G")
+  for label in ["Tuning: Standard", "Drop D", "Raise the capo", "Raise the capo"] {
+    tab.click(label)
+  }
+
+  for label in ["Narrow the reach", "Barres", "Other shapes"] { tab.click(label) }
+  pin = tab.texts(css(".choice small"))[1]
+  tab.click(pin)
+
+  choose(tab, "New song")
+  expect tab.value("Chords") == "" and tab.is_focused("Chords")
+  expect tab.has_text(css(".cards"), "Type a few chords")
+  expect settings_shown(tab) == "Tuning: Drop D, capo None, 3 frets, barres false"
+  heard_before = heard()
+  tab.press_in(css("#guitar"), "down")
+  expect heard() == heard_before
+  expect earlier_songs(tab) == ["Am F C G"]
+
+  tab.type("Chords", "Am D")
+  tab.click("Other shapes")
+  expect tab.count(css(".pinned")) == 0 and not tab.is_visible("Unpin")
+  tab.reload()
+  choose(tab, "Am F C G")
+  expect settings_shown(tab) == "Tuning: Drop D, capo Fret 2, 3 frets, barres false"
+  expect tab.is_visible("Am: {pin}") and tab.count(css(".pinned")) == 1
+  expect earlier_songs(tab) == ["Am D"]
+}
+
+test "New song comes first, and lists neither an untouched example nor a blank line" {
+  tab = open_tab("/")
+  for _ in 0..2 { choose(tab, "New song") }
+  expect tab.value("Chords") == "" and tab.is_focused("Chords") and earlier_songs(tab) == []
+  tab.reload()
+  tab.click("Songs")
+  expect tab.value("Chords") == "" and tab.texts(css("[role=menuitem]"))[0] == "New song"
 }
