@@ -30,7 +30,7 @@ const settings: List<Text> = [
 ]
 
 // Every way in which the hand can come to hold something else.
-type Change = step | setting | typing | pin | example | link | other_tab
+type Change = step | setting | typing | pin | example | new_song | link | other_tab
 
 fn one_of(choices: [Text], edit dice: random.Rng) -> Text { choices[dice.below(choices.size)] }
 
@@ -59,6 +59,7 @@ fn make(change: Change, tab: BrowserTab, edit dice: random.Rng) {
       tab.press_in("Songs", "enter")
       tab.press_in(one_of(["Campfire", "Back porch"], edit dice), "enter")
     }
+    :new_song => for label in ["Songs", "New song"] { tab.press_in(label, "enter") }
     :link => tab.visit("/#{codec.base64(song)}")
     :other_tab => tab.store(:local, "songbook", "\{\"current\":{song}}")
   }

@@ -1,6 +1,9 @@
 import codec
+import json
 import test_tabs { BrowserTab, css, open_tab }
 import ./ear { Ear, heard, open_song }
+import ./setup { Setup }
+import ./songbook { Songbook }
 import ./speaker { Speaker }
 
 with test_tabs
@@ -166,4 +169,43 @@ test "New song comes first, and lists neither an untouched example nor a blank l
   tab.reload()
   tab.click("Songs")
   expect tab.value("Chords") == "" and tab.texts(css("[role=menuitem]"))[0] == "New song"
+}
+
+test "New song keeps all of any song of her own, and carries over just the tuning and the hand" {
+  set_time_limit(120s)
+  line = Example.campfire.line
+  var pins = Map<Text, Text>()
+  pins["G"] = "3 5 5 4 3 3"
+  odd_setup = Setup { tuning: [36, 45, 50, 55, 59, 65], capo: 9, reach: 6, allows_barres: false }
+  (left, is_her_own) = each(
+    (Song { line: "G Am", setup: odd_setup, pins }, true),
+    (Song { line: "no chords yet" }, true),
+    (Song { line, setup: Setup { tuning: odd_setup.tuning } }, true),
+    (Song { line, setup: Setup { capo: 1 } }, true),
+    (Song { line, pins }, true),
+    (Song { line, setup: Setup { reach: 2, allows_barres: false } }, false),
+    (Song { line: " ", setup: odd_setup, pins }, false),
+  )
+  older: List<Song> = [Song { line: "G", setup: odd_setup, pins }, Song { line: "Em" }]
+  tab = open_tab("/")
+  tab.store(:local, "songbook", json.encode(Songbook { current: left, earlier: older }))
+  for label in ["Songs", "New song"] { tab.press_in(label, "enter") }
+  tab.type("Chords", "D A")
+
+  expect json.try_decode<Songbook>(tab.stored(:local, "songbook") else "") == Songbook {
+    current: Song { line: "D A", setup: Setup { ..left.setup, capo: 0 } },
+    earlier: if is_her_own { [left] + older } else { older },
+  }
+}
+
+test "whichever key chooses New song, the next key is the first of her line" {
+  tab = open_song("Am F C")
+  tab.press("space")
+  tab.press_in("Songs", "enter")
+
+  // Asking for a box runs this in Chromium, where the key might go on to the field.
+  expect tab.is_focused("New song") and tab.bounding_box("New song").height > 0.0
+  tab.press(each("enter", "space"))
+  for key in ["D", "space", "A"] { tab.press(key) }
+  expect tab.value("Chords") == "D A" and tab.texts(css("h2")) == ["D"]
 }
