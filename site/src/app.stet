@@ -36,6 +36,7 @@ view ChordField() {
     <label class="input">
       "Chords"
       <input
+        id="chords"
         aria-label="Chords"
         value={session.song.line}
         on.input={session.set_line(value)}

@@ -145,6 +145,9 @@ test "however the chord changes in mid-stroke, each string sounds just the note 
       listener.drag(tab, middle, 6 - start)
       tab.pointer_up()
       expect listener.listen(tab) == []
+
+      // The next change needs strings that can ring.
+      if change == :new_song { tab.type("Chords", lines[0]) }
     }
   }
 

@@ -51,3 +51,8 @@ pub fn open(other: Song) {
   @book.change(it => it.open(other))
   go_to(0)
 }
+
+pub fn start_new() {
+  @book.change(it => it.start_new())
+  go_to(0)
+}

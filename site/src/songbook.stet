@@ -50,3 +50,21 @@ pub fn Songbook.open(edit self, song: Song) {
     @earlier.insert(0, leaving)
   }
 }
+
+pub fn Songbook.start_new(edit self) {
+  claim @current.line == "" and @current.pins.size == 0
+  claim @current.setup == Setup { ..old @current.setup, capo: 0 }
+
+  // Starting a song never costs someone one that they wrote, and lists none that they didn't.
+  claim if is_own_work(old @current) {
+    @earlier.first() == old @current
+  } else {
+    every listed in @earlier { (old @earlier).has(listed) }
+  }
+
+  claim every kept in old @earlier {
+    if is_own_work(kept) { @earlier.has(kept) }
+  }
+
+  @open(Song { line: "", setup: Setup { ..@current.setup, capo: 0 } })
+}

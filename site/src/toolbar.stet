@@ -14,6 +14,15 @@ pub view Toolbar() {
       view label() {
         <Icon name={icons.list_music}/><span class="wide-only">"Songs"</span>
       }
+      <menus.MenuItem
+        on.click={
+          session.start_new()
+          Window.focus("chords")
+        }
+      >
+        <Icon name={icons.plus}/>"New song"
+      </menus.MenuItem>
+      <hr/>
       for example in Example.all {
         <SongItem title={example.title} song={example.song(hand: session.setup)}/>
       }

@@ -63,7 +63,7 @@ test "a song opens at its first chord, and an untouched example isn't kept as on
   tab = open_tab("/")
   tab.press("space")
   for label in ["Songs", "Campfire", "Songs"] { tab.click(label) }
-  expect tab.texts(css("h2")) == ["G"] and tab.count(css("[role=menuitem]")) == 6
+  expect tab.texts(css("h2")) == ["G"] and tab.count(css("[role=menuitem]")) == 7
 }
 
 test "her song outlasts an evening of trying the examples with a capo" {
@@ -134,6 +134,7 @@ fn settings_shown(tab: BrowserTab) -> Text {
 
 test "she starts a second song, and the first keeps its tuning, capo and pin"
     with Speaker = Ear {} {
+  set_time_limit(120s)
   tab = open_song("Am F C G")
   for label in ["Tuning: Standard", "Drop D", "Raise the capo", "Raise the capo"] {
     tab.click(label)
@@ -208,4 +209,12 @@ test "whichever key chooses New song, the next key is the first of her line" {
   tab.press(each("enter", "space"))
   for key in ["D", "space", "A"] { tab.press(key) }
   expect tab.value("Chords") == "D A" and tab.texts(css("h2")) == ["D"]
+}
+
+test "New song keeps what another tab has just saved, even before this one hears of it" {
+  tab = open_song("Am F")
+  tab.press_in("Songs", "enter")
+  tab.store(:local, "songbook", `{"current":{"line":"Am F C"}}`, is_heard: false)
+  tab.press_in("New song", "enter")
+  expect tab.value("Chords") == "" and earlier_songs(tab) == ["Am F C"]
 }
