@@ -1,8 +1,19 @@
-// Shapes from a chord book, and a plain model of a hand, for the tests to share.
+// A song, shapes from a chord book, and a plain model of a hand, for the tests to share.
 import ./chords { Chord }
 import ./fingering { Frets }
 import ./setup { Setup }
 import ./shapes { Press, Shape }
+
+pub const harbor = """
+  # Harbor
+  [Verse]
+  Am F x2
+  > A day by the sea
+  [Chorus] x2
+  | C G | F / / G |
+  [verse]
+  [Chorus]
+  """
 
 pub fn chord(name: Str) -> Chord { chords.parse(name) else panic("that isn't a chord") }
 

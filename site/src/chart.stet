@@ -1,0 +1,130 @@
+// Reads a whole song, and says which written chord is played at each place in it. The playing order
+// is never written out, since a few lines of repeats can make it very long.
+import unicode
+import ./bars { Times, Written, read_chords, read_repeat }
+
+// A line of chords. `first` and `end` are positions in the chart's `written`.
+pub data Line { first: Int, end: Int, times: Times, lyrics: List<Text> = [] }
+
+// One time through a written chord, in one `round` of its line. Rounds are counted from 0.
+data Turn { chord: Int, line: Int, round: Int }
+
+// It plays `size` of the chart's turns, from `first` on. A replay shares those of the section that
+// it replays, and has none if there's no such section. Chords before any heading have no name.
+pub data Section { name: Text?, times: Times, first: Size, size: Size }
+
+pub fn Section.step_count(self) -> Int { @size * @times }
+
+// What's at a place in the playing order. All of these are counted from 0.
+pub data Spot { section: Int, round: Int, line: Int, line_round: Int, chord: Int }
+
+// `starts` has the place at which each section begins, and then the number of places.
+pub type Chart {
+  pub readonly written: List<Written>,
+  pub readonly lines: List<Line>,
+  pub readonly sections: List<Section>,
+  pub readonly starts: List<Int>,
+  turns: List<Turn>,
+}
+
+pub fn title_of(text: Str) -> Text? {
+  for typed in text.lines() {
+    title = unicode.trim(unicode.trim(typed).strip_prefix("#") else continue)
+    if not title.is_empty() { return title }
+  }
+
+  none
+}
+
+fn read_heading(line: Str) -> (Str, Times)? {
+  (inside, some(after)) = (try line.strip_prefix("[")).cut(']') else return none
+  name = unicode.trim(inside)
+  if name.is_empty() { return none }
+  if after.is_empty() { return (name, 1) }
+  (name, try read_repeat(unicode.trim(after)))
+}
+
+pub fn read(text: Str) -> Chart {
+  var written = List<Written>(), lines = List<Line>(), turns = List<Turn>()
+  var sections = List<Section>(), open = Section { name: none, times: 1, first: 0, size: 0 }
+  for typed in text.lines() {
+    line = unicode.trim(typed)
+    if line.starts_with("#") { continue }
+    if line.strip_prefix(">") is some(words) {
+      if open.size > 0 { lines[lines.size - 1].lyrics.push(unicode.trim(words)) }
+    } else if read_heading(line) is some((name, times)) {
+      close(open, edit sections)
+      open = Section { name, times, first: turns.size, size: 0 }
+    } else {
+      (steps, times) = read_chords(line)
+      if steps.is_empty() { continue }
+      chords = Line { first: written.size, end: written.size + steps.size, times }
+      turns.append(turns_of(chords, lines.size))
+      open.size = turns.size - open.first
+      written.append(steps)
+      lines.push(chords)
+    }
+  }
+
+  close(open, edit sections)
+  Chart { written, lines, sections, starts: starts_of(sections), turns }
+}
+
+fn turns_of(chords: Line, line: Int) -> List<Turn> {
+  var turns = List<Turn>()
+  for round in 0..chords.times {
+    for chord in chords.first..chords.end { turns.push(Turn { chord, line, round }) }
+  }
+
+  turns
+}
+
+// A heading with no chords under it takes those of the nearest earlier section of its name.
+fn close(take section: Section, edit sections: List<Section>) {
+  if section.size == 0 {
+    key = unicode.name_key(section.name else return)
+    if sections.last_where(it => it.name is some(name) and unicode.name_key(name) == key)
+        is some(earlier) {
+      section.first = earlier.first
+      section.size = earlier.size
+    }
+  }
+
+  sections.push(section)
+}
+
+fn starts_of(sections: [Section]) -> List<Int> {
+  var starts: List<Int> = [0]
+  for at, section in sections { starts.push(starts[at] + section.step_count()) }
+  starts
+}
+
+// How many steps are played before the song comes round again.
+pub fn Chart.size(self) -> Int { @starts[@sections.size] }
+
+pub fn Chart.names(self) -> List<Text> { @written.map(chord => chord.name) }
+
+pub fn Chart.at(self, place: Int) -> Spot {
+  require 0 <= place < @size()
+
+  section = @starts.partition_point(start => start <= place) - 1
+  (offset, size) = (place - @starts[section], @sections[section].size)
+  turn = @turns[@sections[section].first + offset % size]
+  Spot { section, round: offset / size, line: turn.line, line_round: turn.round, chord: turn.chord }
+}
+
+// The place of a written chord. It's in the same section and rounds as `near`, so far as it can be.
+pub fn Chart.place_of(self, chord: Int, near: Spot) -> Int {
+  line = @lines[near.line]
+  round = if line.first <= chord < line.end { near.line_round } else { 0 }
+  turn = @turns.find_where(it => it.chord == chord and it.round == round)
+    else panic("each written chord has its turns")
+  here = @sections[near.section]
+  if here.first <= turn < here.first + here.size {
+    return @starts[near.section] + near.round * here.size + turn - here.first
+  }
+
+  home = @sections.find_where(it => it.first <= turn < it.first + it.size)
+    else panic("each turn is in a section")
+  @starts[home] + turn - @sections[home].first
+}
