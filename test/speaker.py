@@ -34,7 +34,7 @@ class Page:
         self.call("Page.enable")
         self.call("Page.addScriptToEvaluateOnNewDocument", source=f"{RECORDER}installRecorder({options})")
         self.call("Page.navigate", url=f"{browser.address}#{song}")
-        self.until(f"document.querySelector('input')?.value === {json.dumps(line)}")
+        self.until(f"document.querySelector('#chords')?.value === {json.dumps(line)}")
         self.run("document.querySelector('#guitar').focus()")
 
     def call(self, method, **params):

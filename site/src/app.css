@@ -1,8 +1,36 @@
 h1 { font-size: clamp(1.3rem, 5.5vw, 1.7rem); font-weight: 600; color: var(--cream) }
 h1 em { color: var(--amber) }
 
-form { max-width: none }
-form .input { align-items: center; gap: 0.25rem; padding-left: 0.9rem; color: var(--muted-foreground) }
-form input { height: 2.6rem; font-size: 1.2rem; word-spacing: 0.5em; color: var(--cream) }
-form small { flex: none; padding-right: 0.9rem }
-form:not(:focus-within) small { display: none }
+/* The field never grows, since that would push the guitar off the screen. */
+.field { position: relative }
+
+textarea {
+  display: block;
+  width: 100%;
+  max-width: none;
+  height: 6.5rem;
+  min-height: 0;
+  max-height: none;
+  resize: none;
+  font-size: 1rem;
+  line-height: 1.35;
+  word-spacing: 0.25em;
+  color: var(--cream);
+  scrollbar-width: thin;
+}
+
+textarea::placeholder { font-style: italic; word-spacing: normal }
+
+.field small {
+  position: absolute;
+  right: 0.9rem;
+  bottom: -0.55rem;
+  padding-inline: 0.4rem;
+  border-radius: 4px;
+  background: var(--ink);
+  color: var(--muted-foreground);
+  font-size: 0.75rem;
+  pointer-events: none;
+}
+
+.field:not(:focus-within) small { display: none }

@@ -32,21 +32,19 @@ view Page() {
 }
 
 view ChordField() {
-  <form on.submit={Window.focus("guitar")}>
-    <label class="input">
-      "Chords"
-      <input
-        id="chords"
-        aria-label="Chords"
-        value={session.song.line}
-        on.input={session.set_line(value)}
-        placeholder="Am F C G"
-        autocomplete="off"
-        autocorrect="off"
-        autocapitalize="words"
-        spellcheck="false"
-      />
-      <small class="wide-only">"Press Enter when you’re ready to play"</small>
-    </label>
-  </form>
+  <div class="field">
+    <textarea
+      id="chords"
+      aria-label="Chords"
+      value={session.song.line}
+      on.input={session.set_line(value)}
+      on.keydown.escape={Window.focus("guitar")}
+      placeholder="Type your chords here…"
+      autocomplete="off"
+      autocorrect="off"
+      autocapitalize="words"
+      spellcheck="false"
+    ></textarea>
+    <small class="wide-only">"Press Escape when you’re ready to play"</small>
+  </div>
 }

@@ -1,4 +1,6 @@
 import test_tabs { BrowserTab, css, open_tab }
+import ./ear { open_song }
+import ./samples { harbor }
 
 with test_tabs
 
@@ -30,7 +32,7 @@ test "Space steps through the chords and round again, once the typing is done" {
   tab.type("Chords", "Am C7 G")
   tab.press("space")
   expect caption(tab) == "Am A · C · E"
-  tab.press("enter")
+  tab.press("escape")
   for expected in ["C7 C · E · B♭ (without G)", "G G · B · D", "Am A · C · E"] {
     tab.press("space")
     expect caption(tab) == expected
@@ -91,7 +93,7 @@ test "a dash that's part of a name still means minor, or flat" {
   )
   tab = open_tab("/")
   tab.type("Chords", line)
-  tab.press("enter")
+  tab.press("escape")
   beginnings = expected.split('|').list()
   expect tab.count(css(".chord")) == beginnings.size
   for beginning in beginnings {
@@ -105,7 +107,7 @@ test "the place survives a line that shrinks, or is emptied" {
   tab.press("left")
   tab.type("Chords", "")
   expect tab.has_text(css(".cards"), "Type a few chords") and tab.is_disabled("Next chord")
-  tab.press("enter")
+  tab.press("escape")
   tab.press("space")
   tab.type("Chords", "D G A")
   expect tab.texts(css("h2")) == ["D"]
@@ -152,7 +154,7 @@ test "a phone shows the current card and every finger, even far up the neck" {
 test "in a short window, a step doesn't scroll the guitar away" {
   tab = open_tab("/")
   tab.resize(800, 280)
-  tab.scroll_by(css(".cards"), 0.0, 260.0)
+  tab.scroll_by(css("h1"), 0.0, tab.bounding_box(css(".stage")).y)
   before = tab.bounding_box(css(".stage"))
   tab.press("space")
   expect before.y < 50.0 and tab.bounding_box(css(".stage")) == before
@@ -166,6 +168,37 @@ test "Space only steps, when the focus was left on a menu's button or a disabled
   for _ in 0..2 { tab.click("Widen the reach") }
   tab.press("space")
   expect tab.texts(css("h2")) == ["Am"]
+}
+
+test "Enter starts another line, and Escape goes to the guitar" {
+  tab = open_tab("/")
+  tab.type("Chords", "C")
+  for key in ["enter", "G", "escape", "space"] { tab.press(key) }
+  expect tab.value("Chords") == "C\nG" and tab.texts(css("h2")) == ["G"]
+}
+
+test "Space follows Harbor's playing order, and each chord keeps its written shape" {
+  tab = open_song("Am F C G F G")
+  plain = cards(tab)
+  tab.type("Chords", harbor)
+  tab.press("escape")
+  expect cards(tab) == plain and tab.count(css(".chord.silent")) == 0
+  for chord in [0, 1, 0, 1, 2, 3, 4, 5, 2, 3, 4, 5, 0, 1, 0, 1, 2, 3, 4, 5, 0, 1, 0] {
+    held = tab.name_of(css(".strings")).replace("A guitar, holding ", "")
+    expect "{tab.texts(css("h2"))[0]}: {held}" == plain[chord]
+    expect tab.count(css("li:nth-child({chord + 1}) .chord[aria-current]")) == 1
+    tab.press("space")
+  }
+}
+
+test "a rest is silent, but only mistakes are marked" {
+  tab = open_song("C N.C. Xyz G")
+  expect tab.texts(css(".chord.silent")) == ["Xyz Unknown chord"]
+  tab.click("N.C.: Rest")
+  expect caption(tab) == "N.C. A rest, with no chord." and tab.count(css("h2.silent")) == 0
+  expect tab.count(css(".string.silent")) == 6
+  tab.type("Chords", "/ C x10")
+  expect cards(tab) == ["/: Unknown chord", "C: x 3 2 0 1 0", "x10: Unknown chord"]
 }
 
 test "random use breaks nothing" {

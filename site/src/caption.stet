@@ -9,7 +9,7 @@ import ./song { Step }
 
 pub view Caption() {
   var is_choosing = false
-  live is_stuck = session.steps.size < 2
+  live is_stuck = session.chart.size() < 2
 
   // Another tab or a link can change the chord while its shapes are showing.
   task close_old_choices {
@@ -21,7 +21,7 @@ pub view Caption() {
   <section class="caption" aria-label="Current chord">
     <div class="holding" role="status">
       if session.step is some(step) {
-        <h2 class.silent={step.shape is none}>{step.name}</h2>
+        <h2 class.silent={step.is_marked()}>{step.name}</h2>
         <p>{describe(step, session.setup)}</p>
       }
     </div>
@@ -53,6 +53,7 @@ pub view Caption() {
 }
 
 fn describe(step: Step, setup: Setup) -> Text {
+  if step.is_rest() { return "A rest, with no chord." }
   chord = step.chord
     else return "This name isn’t known, so it’s silent. Try one like Bb, F#m7, Dsus4 or C/G."
   shape = step.shape else {

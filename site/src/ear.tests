@@ -27,6 +27,6 @@ pub fn damped() -> List<Int> { Speaker.damp.calls.map(call => Int(call.args.stri
 pub fn open_song(line: Str) -> BrowserTab {
   tab = open_tab("/")
   tab.type("Chords", line)
-  tab.press("enter")
+  tab.press("escape")
   tab
 }

@@ -1,7 +1,7 @@
 // The song that's being worked on, and the player's place in it.
 import storage
 import ./catalog { Catalog }
-import ./line { names_in }
+import ./chart
 import ./setup { Setup, all_strings }
 import ./song { Song, arrange }
 import ./songbook { Songbook }
@@ -13,29 +13,37 @@ var searched = Catalog()
 pub live song = @book.value.current
 pub live earlier_songs = @book.value.earlier
 pub live setup = @song.setup
-live names = names_in(@song.line)
+live text = @song.line
+pub live chart = chart.read(@text)
+live names = @chart.names()
+
+// There's one for each written chord, which is played every time round.
 pub live steps = arrange(@names, @setup, @song.pins, @searched)
 
-pub live place = min(@cursor, max(@steps.size - 1, 0))
-pub live step = @steps.get(@place)
+// A place is a position in the playing order.
+pub live place = min(@cursor, max(@chart.size() - 1, 0))
+pub live spot = if @chart.size() > 0 { @chart.at(@place) } else { none }
+pub live step = if @spot is some(spot) { @steps.get(spot.chord) } else { none }
 pub live shape = @step?.shape
 
 // What each string would sound if it were struck now.
 pub live pitches = all_strings.map(string => @step?.pitches[string])
 
 pub fn set_line(line: Str) {
-  @searched = @searched.updated(names_in(line), @setup, @song.pins)
+  @searched = @searched.updated(chart.read(line).names(), @setup, @song.pins)
   @book.change(it => it.current.line = line)
 
-  // If the line has shrunk, the place mustn't jump ahead when it grows again.
+  // If the song has shrunk, the place mustn't jump ahead when it grows again.
   @cursor = @place
 }
 
 pub fn go_to(at: Int) { @cursor = at }
 
-// The line goes round, as a verse does.
+pub fn go_to_chord(chord: Int) { go_to(@chart.place_of(chord, @spot else return)) }
+
+// The song goes round.
 pub fn step_by(count: Int) {
-  if not @steps.is_empty() { go_to((@place + count).floor_mod(@steps.size)) }
+  if @chart.size() > 0 { go_to((@place + count).floor_mod(@chart.size())) }
 }
 
 pub fn set_setup(changed: Setup) { @book.change(it => it.current.setup = changed) }

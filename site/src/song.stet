@@ -1,5 +1,6 @@
-// Turns a line of chord names into the steps that are shown and played.
+// Turns a song's chord names into the steps that are shown and played.
 import json { Json }
+import ./bars
 import ./catalog { Catalog, search_for }
 import ./chords { Chord }
 import ./lineup
@@ -12,6 +13,7 @@ import ./shapes { Shape }
 // For a chord's name, the tab of the shape that the player has chosen for it.
 pub type Pins = Map<Text, Text>
 
+// `line` is all of the text. It was saved under that name when a song had only one.
 pub data Song { line: Text, setup: Setup = Setup {}, pins: Pins = Map() }
 
 pub Song is Json
@@ -34,6 +36,11 @@ pub spec fn names_a_chord_with(name: Str, pitch: Pitch) -> Bool {
 
   chords.parse(name) is some(chord) and chord.has(pitch % 12)
 }
+
+pub fn Step.is_rest(self) -> Bool { @name == bars.rest }
+
+// A rest is silent on purpose, and any other silent step is marked as a mistake.
+pub fn Step.is_marked(self) -> Bool { @shape is none and not @is_rest() }
 
 pub fn Song.is_pinned(self, step: Step) -> Bool {
   step.shape is some(shape) and @pins.get(step.name) == shape.tab(@setup.capo)

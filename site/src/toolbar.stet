@@ -1,6 +1,7 @@
 // The buttons at the top of the page.
 import icons { Icon }
 import widgets/menus
+import ./chart
 import ./keys
 import ./links
 import ./session
@@ -27,7 +28,9 @@ pub view Toolbar() {
         <SongItem title={example.title} song={example.song(hand: session.setup)}/>
       }
       if not session.earlier_songs.is_empty() { <hr/> <p class="muted">"Your earlier songs"</p> }
-      for at, song in session.earlier_songs key at { <SongItem title={song.line} song={song}/> }
+      for at, song in session.earlier_songs key at {
+        <SongItem title={chart.title_of(song.line) else song.line} song={song}/>
+      }
     </menus.Menu>
     <button class="ghost" aria-label="Copy link" on.click={links.copy_link()}>
       <Icon name={icons.link}/><span class="wide-only">"Copy link"</span>

@@ -2,6 +2,7 @@ import codec
 import json
 import test_tabs { BrowserTab, css, open_tab }
 import ./ear { Ear, heard, open_song }
+import ./samples { harbor }
 import ./setup { Setup }
 import ./songbook { Songbook }
 import ./speaker { Speaker }
@@ -217,4 +218,12 @@ test "New song keeps what another tab has just saved, even before this one hears
   tab.store(:local, "songbook", `{"current":{"line":"Am F C"}}`, is_heard: false)
   tab.press_in("New song", "enter")
   expect tab.value("Chords") == "" and earlier_songs(tab) == ["Am F C"]
+}
+
+test "Songs lists a song by its title" {
+  tab = open_song(harbor)
+  choose(tab, "New song")
+  expect earlier_songs(tab) == ["Harbor"]
+  choose(tab, "Harbor")
+  expect tab.value("Chords") == harbor
 }
