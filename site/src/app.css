@@ -1,14 +1,17 @@
 h1 { font-size: clamp(1.3rem, 5.5vw, 1.7rem); font-weight: 600; color: var(--cream) }
 h1 em { color: var(--amber) }
 
+.song { display: grid; grid-template-columns: minmax(14rem, 26%) minmax(0, 1fr); gap: 0.6rem 1rem }
+.chart { display: grid; grid-template-columns: minmax(0, 1fr); grid-template-rows: auto 1fr; gap: 0.3rem }
+
 /* The field never grows, since that would push the guitar off the screen. */
-.field { position: relative }
+.field { position: relative; min-height: 6.5rem }
 
 textarea {
-  display: block;
+  position: absolute;
   width: 100%;
   max-width: none;
-  height: 6.5rem;
+  height: 100%;
   min-height: 0;
   max-height: none;
   resize: none;
@@ -34,3 +37,7 @@ textarea::placeholder { font-style: italic; word-spacing: normal }
 }
 
 .field:not(:focus-within) small { display: none }
+
+@media (max-width: 700px) {
+  .song { grid-template-columns: minmax(0, 1fr) }
+}

@@ -3,6 +3,8 @@ import ./caption { Caption }
 import ./cards { Cards }
 import ./guitar { Guitar }
 import ./keys
+import ./prompt { Prompt }
+import ./sections { Sections }
 import ./session
 import ./settings { Settings }
 import ./speaker { Speaker, WebSpeaker }
@@ -22,8 +24,11 @@ view Page() {
       <p class="muted wide-only">"Type a song’s chords. It finds the fingerings, in any tuning."</p>
       <Toolbar/>
     </header>
-    <ChordField/>
-    <Cards/>
+    <div class="song">
+      <ChordField/>
+      <div class="chart"><Sections/><Cards/></div>
+    </div>
+    <Prompt/>
     <Guitar/>
     <Caption/>
     <Settings/>

@@ -1,7 +1,6 @@
 .cards {
   display: flex;
-  gap: 8px;
-  min-height: 7.4rem;
+  min-height: 8.4rem;
   margin: 0;
   padding: 0;
   overflow-x: auto;
@@ -21,6 +20,14 @@
   border: 1px dashed var(--border);
   border-radius: 12px;
 }
+
+li { display: grid; flex: none; grid-template: 1rem 1fr / 106px; padding: 0 3px; border-left: 2px solid transparent }
+.bar { border-left-color: #a8957d }
+
+.margin { display: flex; justify-content: space-between; gap: 0.3rem; margin: 0; padding-inline: 0.2rem; font-size: 0.75rem; line-height: 1rem; white-space: nowrap }
+.margin > * { overflow: hidden; text-overflow: ellipsis }
+.margin span { color: var(--muted-foreground) }
+.margin b { color: var(--cream) }
 
 .chord {
   position: relative;

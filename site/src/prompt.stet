@@ -1,0 +1,35 @@
+// What a singer needs to see: her lyrics, where she is, and what comes next.
+import ./chart { Chart, Spot }
+import ./sections
+import ./session
+
+pub view Prompt() {
+  live has_lyrics = session.chart.lines.any(line => not line.lyrics.is_empty())
+
+  <section class="prompt" aria-label="Your place in the song">
+    if session.spot is some(spot) {
+      if @has_lyrics {
+        <div class="lyrics" key={spot.line}>
+          for at, words in session.chart.lines[spot.line].lyrics key at { <p>{words}</p> }
+        </div>
+      }
+      <div class="place">
+        <p class="next">"Next " <strong>{name_after(session.chart, session.place)}</strong></p>
+        <p class="round">{describe(session.chart, spot)}</p>
+      </div>
+    }
+  </section>
+}
+
+fn name_after(chart: Chart, place: Int) -> Text {
+  chart.written[chart.at((place + 1) % chart.size()).chord].name
+}
+
+fn describe(chart: Chart, spot: Spot) -> Text {
+  (section, line) = (chart.sections[spot.section], chart.lines[spot.line])
+  var parts = List<Text>()
+  if section.name is not none or chart.sections.size > 1 { parts.push(sections.label(section)) }
+  if section.times > 1 { parts.push("time {spot.round + 1} of {section.times}") }
+  if line.times > 1 { parts.push("time {spot.line_round + 1} of {line.times} on this line") }
+  parts.join(" · ")
+}

@@ -1,0 +1,64 @@
+import test_tabs { BrowserTab, css }
+import ./ear { open_song }
+import ./samples { harbor }
+
+with test_tabs
+
+fn place(tab: BrowserTab) -> Text { tab.texts(css("h2, .prompt p")).join(" | ") }
+
+fn section(number: Int) -> Text { css(".section:nth-child({number})") }
+
+test "she sees the next chord, her section, the time round, and lyrics only on their line" {
+  tab = open_song(harbor)
+  verse = [("Am", "F", 1), ("F", "Am", 1), ("Am", "F", 2), ("F", "C", 2)]
+  for (number, heading) in [
+    (1, "Verse"),
+    (2, "Chorus · time 1 of 2"),
+    (2, "Chorus · time 2 of 2"),
+    (3, "verse"),
+    (4, "Chorus"),
+  ] {
+    last = if heading.contains("1 of") { "C" } else { "Am" }
+    for step in 0..4 {
+      (now, next, time) = verse[step]
+      chorus = ["C", "G", "F", "G", last]
+      expect place(tab)
+        == if number % 2 == 1 {
+          "A day by the sea | Next {next} | {heading} · time {time} of 2 on this line | {now}"
+        } else {
+          "Next {chorus[step + 1]} | {heading} | {chorus[step]}"
+        }
+
+      expect tab.attribute(section(number), "aria-current") == "location"
+      tab.press("space")
+    }
+  }
+}
+
+test "one click reaches a section, and a card keeps her in it" {
+  tab = open_song(harbor)
+  expect tab.texts(css(".section")) == ["Verse", "Chorus ×2", "verse", "Chorus"]
+  tab.click(section(4))
+  expect place(tab) == "Next G | Chorus | C"
+  tab.click(css("li:nth-child(6) .chord"))
+  expect place(tab) == "Next Am | Chorus | G"
+  tab.click(css("li:nth-child(2) .chord"))
+  expect place(tab) == "A day by the sea | Next Am | Verse · time 1 of 2 on this line | F"
+}
+
+test "the cards show bar lines, headings, slashes and repeats" {
+  tab = open_song("{harbor}\n[End]\nD | / E x3")
+  expect tab.texts(css(".bar strong")) == ["Am", "F", "C", "F", "D"]
+  expect tab.texts(css(".margin")) == ["Verse", "×2", "Chorus", "", "/ /", "", "End | /", "×3"]
+}
+
+test "a heading with nothing to replay is marked, and has no steps" {
+  tab = open_song("[Bridge]")
+  expect tab.texts(css(".section.silent")) == ["Bridge No chords"]
+  tab.press("space")
+  expect tab.count(css(".chord")) == 0 and place(tab) == "" and tab.is_disabled("Next chord")
+  tab.type("Chords", "C\n[Bridge]\n[Verse]\nG")
+  for key in ["escape", "space"] { tab.press(key) }
+  expect tab.texts(css(".section")) == ["Start", "Bridge No chords", "Verse"]
+  expect tab.count(css(".section.silent")) == 1 and place(tab) == "Next C | Verse | G"
+}
