@@ -2,6 +2,7 @@
 import storage
 import ./catalog { Catalog }
 import ./chart
+import ./rhythm { Rhythm }
 import ./setup { Setup, all_strings }
 import ./song { Song, arrange }
 import ./songbook { Songbook }
@@ -13,12 +14,14 @@ var searched = Catalog()
 pub live song = @book.value.current
 pub live earlier_songs = @book.value.earlier
 pub live setup = @song.setup
+pub live rhythm = @song.rhythm
+live pins = @song.pins
 live text = @song.line
 pub live chart = chart.read(@text)
 live names = @chart.names()
 
 // There's one for each written chord, which is played every time round.
-pub live steps = arrange(@names, @setup, @song.pins, @searched)
+pub live steps = arrange(@names, @setup, @pins, @searched)
 
 // A place is a position in the playing order.
 pub live place = min(@cursor, max(@chart.size() - 1, 0))
@@ -30,7 +33,7 @@ pub live shape = @step?.shape
 pub live pitches = all_strings.map(string => @step?.pitches[string])
 
 pub fn set_line(line: Str) {
-  @searched = @searched.updated(chart.read(line).names(), @setup, @song.pins)
+  @searched = @searched.updated(chart.read(line).names(), @setup, @pins)
   @book.change(it => it.current.line = line)
 
   // If the song has shrunk, the place mustn't jump ahead when it grows again.
@@ -47,6 +50,8 @@ pub fn step_by(count: Int) {
 }
 
 pub fn set_setup(changed: Setup) { @book.change(it => it.current.setup = changed) }
+
+pub fn set_rhythm(changed: Rhythm) { @book.change(it => it.current.rhythm = changed) }
 
 pub fn set_pin(name: Str, tab: Text?) {
   @book.change(it => match tab {

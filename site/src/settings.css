@@ -17,6 +17,9 @@ h3 {
   text-transform: uppercase;
 }
 
+.rhythm .group { flex: none }
+.tempo { width: 5rem }
+
 .presets { width: 9.5rem }
 small { margin-left: auto; padding-left: 1.5rem }
 

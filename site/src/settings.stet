@@ -1,7 +1,9 @@
-// The controls for the tuning, the capo and the hand.
+// The controls for the rhythm, the tuning, the capo and the hand.
 import icons { Icon }
 import widgets/menus
+import widgets/toasts
 import ./notes
+import ./rhythm { Beats, Pattern, Rhythm, Tempo }
 import ./session
 import ./setup { Capo, OpenPitch, Reach, Setup, StringIndex, all_strings, string_count }
 import ./tunings { NamedTuning }
@@ -9,6 +11,7 @@ import ./tunings { NamedTuning }
 pub view Settings() {
   live now = session.setup
 
+  <RhythmSettings/>
   <section class="settings" aria-label="Guitar and hand">
     <div class="group" role="group" aria-label="Open strings">
       <h3>"Tuning"</h3>
@@ -53,6 +56,69 @@ pub view Settings() {
         on.change={allow_barres(checked)}
         on.keydown.enter={allow_barres(not session.setup.allows_barres)}
       />
+    </div>
+  </section>
+}
+
+const beat_counts: [Beats; 2] = [3, 4]
+
+view RhythmSettings() {
+  var refusals = 0
+  live now = session.rhythm
+
+  fn set_tempo(typed: Str) {
+    if typed.to_int() is some(number) and Tempo.of(number) is some(tempo) {
+      session.set_rhythm(Rhythm { ..session.rhythm, tempo })
+    } else {
+      toasts.show("The tempo has to be a whole number from 40 to 240.", kind: :error)
+
+      // A new key replaces the field, which then shows the tempo that's kept.
+      @refusals += 1
+    }
+  }
+
+  <section class="settings rhythm" aria-label="Rhythm">
+    <div class="group">
+      <h3>"Tempo"</h3>
+      <input
+        class="tempo"
+        type="number"
+        aria-label="Tempo"
+        min="40"
+        max="240"
+        key={@refusals}
+        value="{@now.tempo}"
+        on.change={set_tempo(value)}
+        on.keydown.enter={Window.focus("guitar")}
+        on.keydown.escape={Window.focus("guitar")}
+      />
+    </div>
+    <div class="group">
+      <h3>"In a bar"</h3>
+      <div class="segmented" role="group" aria-label="Beats in a bar">
+        for beats in beat_counts {
+          <button
+            aria-label="{beats} beats"
+            aria-pressed={beats == @now.beats}
+            on.click={session.set_rhythm(Rhythm { ..session.rhythm, beats })}
+          >
+            "{beats}"
+          </button>
+        }
+      </div>
+    </div>
+    <div class="group">
+      <h3>"Pattern"</h3>
+      <div class="segmented" role="group" aria-label="Pattern">
+        for pattern in Pattern.all {
+          <button
+            aria-pressed={pattern == @now.pattern}
+            on.click={session.set_rhythm(Rhythm { ..session.rhythm, pattern })}
+          >
+            {pattern.title}
+          </button>
+        }
+      </div>
     </div>
   </section>
 }

@@ -5,6 +5,7 @@ import ./catalog { Catalog, search_for }
 import ./chords { Chord }
 import ./lineup
 import ./notes { Pitch }
+import ./rhythm { Rhythm }
 import ./rules { keeps_the_rules }
 import ./search { Candidate }
 import ./setup { Setup, StringIndex, all_strings, string_count }
@@ -14,7 +15,7 @@ import ./shapes { Shape }
 pub type Pins = Map<Text, Text>
 
 // `line` is all of the text. It was saved under that name when a song had only one.
-pub data Song { line: Text, setup: Setup = Setup {}, pins: Pins = Map() }
+pub data Song { line: Text, setup: Setup = Setup {}, pins: Pins = Map(), rhythm: Rhythm = Rhythm {} }
 
 pub Song is Json
 

@@ -1,5 +1,6 @@
 // What the browser keeps: the song that's open, and those that were put aside to open another.
 import json { Json }
+import ./rhythm { Rhythm }
 import ./setup { Setup }
 import ./song { Song }
 import ./tunings { NamedTuning }
@@ -30,6 +31,7 @@ spec fn is_own_work(song: Song) -> Bool {
       or song.setup.tuning != example.tuning.pitches
       or song.setup.capo != 0
       or song.pins.size > 0
+      or song.rhythm != Rhythm {}
   }
 }
 
@@ -53,6 +55,7 @@ pub fn Songbook.open(edit self, song: Song) {
 
 pub fn Songbook.start_new(edit self) {
   claim @current.line == "" and @current.pins.size == 0
+  claim @current.rhythm == Rhythm { tempo: 90, beats: 4, pattern: :folk }
   claim @current.setup == Setup { ..old @current.setup, capo: 0 }
 
   // Starting a song never costs someone one that they wrote, and lists none that they didn't.

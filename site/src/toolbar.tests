@@ -227,3 +227,57 @@ test "Songs lists a song by its title" {
   choose(tab, "Harbor")
   expect tab.value("Chords") == harbor
 }
+
+fn rhythm_shown(tab: BrowserTab) -> Text {
+  "{tab.value("Tempo")} {tab.texts(css(".rhythm [aria-pressed=true]")).join(" ")}"
+}
+
+// Copy link made this for Am F C G, before songs had a rhythm.
+const old_song = `{"line":"Am F C G","setup":{"tuning":[40,45,50,55,59,64],"capo":0,"reach":4,"allows_barres":true},"pins":{}}`
+
+test "the tempo, beats and pattern belong to the song, and an old link has the first ones" {
+  tab = open_tab("/#{codec.base64(old_song)}")
+  expect rhythm_shown(tab) == "90 4 Folk" and tab.texts(css(".bar strong")) == ["Am", "F", "C", "G"]
+  for card in ["Am: x 0 2 2 1 0", "F: x x 3 2 1 1", "C: x 3 2 0 1 0", "G: 3 2 0 0 0 3"] {
+    expect tab.is_visible(card)
+  }
+
+  tab.type("Tempo", "132")
+  for label in ["3 beats", "Picked"] { tab.click(label) }
+  tab.reload()
+  tab.click("Copy link")
+  (_, fragment) = (tab.copied() else "").cut('#')
+  for showing in [tab, open_tab("/#{fragment else ""}", browser: "friend")] {
+    expect rhythm_shown(showing) == "132 3 Picked"
+  }
+
+  choose(tab, "New song")
+  expect rhythm_shown(tab) == "90 4 Folk"
+  choose(tab, "Am F C G")
+  expect rhythm_shown(tab) == "132 3 Picked"
+}
+
+test "a songbook that was saved before songs had a rhythm still opens" {
+  tab = open_tab("/")
+  tab.store(:local, "songbook", "\{\"current\":{old_song},\"earlier\":[\{\"line\":\"D\"}]}")
+  expect tab.value("Chords") == "Am F C G" and rhythm_shown(tab) == "90 4 Folk"
+  expect earlier_songs(tab) == ["D"]
+}
+
+test "an example with a rhythm of her own is kept, as one with a capo is" {
+  tab = open_tab("/")
+  tab.click(each("3 beats", "Beats"))
+  choose(tab, "Campfire")
+  expect rhythm_shown(tab) == "90 4 Folk" and earlier_songs(tab) == [Example.walking.line]
+}
+
+test "only a tempo from 40 to 240 is taken" {
+  (typed, kept) = each(("40", 40), ("240", 240), ("39", 90), ("241", 90), ("", 90), ("99.5", 90))
+  tab = open_song("C")
+  tab.type("Tempo", typed)
+  tab.press("enter")
+  expect tab.is_focused(css("#guitar")) and rhythm_shown(tab) == "{kept} 4 Folk"
+  expect tab.count(css(".toast")) == if kept == 90 { 1 } else { 0 }
+  tab.reload()
+  expect rhythm_shown(tab) == "{kept} 4 Folk"
+}
