@@ -113,6 +113,15 @@ pub fn Chart.at(self, place: Int) -> Spot {
   Spot { section, round: offset / size, line: turn.line, line_round: turn.round, chord: turn.chord }
 }
 
+pub fn Chart.chord_at(self, place: Int) -> read Written { @written[@at(place).chord] }
+
+// The song goes round, or in a loop just the section does.
+pub fn Chart.after(self, place: Int, is_looping: Bool) -> Int {
+  section = @at(place).section
+  if is_looping and place + 1 == @starts[section + 1] { return @starts[section] }
+  (place + 1) % @size()
+}
+
 // The place of a written chord. It's in the same section and rounds as `near`, so far as it can be.
 pub fn Chart.place_of(self, chord: Int, near: Spot) -> Int {
   line = @lines[near.line]
