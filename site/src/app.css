@@ -1,7 +1,7 @@
 h1 { font-size: clamp(1.3rem, 5.5vw, 1.7rem); font-weight: 600; color: var(--cream) }
 h1 em { color: var(--amber) }
 
-.song { display: grid; grid-template-columns: minmax(14rem, 26%) minmax(0, 1fr); gap: 0.6rem 1rem }
+.song { display: grid; grid-template-columns: minmax(16rem, 26%) minmax(0, 1fr); gap: 0.6rem 1rem }
 .chart { display: grid; grid-template-columns: minmax(0, 1fr); grid-template-rows: auto 1fr; gap: 0.3rem }
 
 /* The field never grows, since that would push the guitar off the screen. */

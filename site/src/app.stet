@@ -10,6 +10,7 @@ import ./settings { Settings }
 import ./speaker { Speaker, WebSpeaker }
 import ./strings
 import ./toolbar { Toolbar }
+import ./transport { Transport }
 
 with Speaker = WebSpeaker {}
 
@@ -27,8 +28,9 @@ view Page() {
     <div class="song">
       <ChordField/>
       <div class="chart"><Sections/><Cards/></div>
+      <Transport/>
+      <Prompt/>
     </div>
-    <Prompt/>
     <Guitar/>
     <Caption/>
     <Settings/>

@@ -14,8 +14,7 @@ h2 {
 
 h2.silent { color: var(--silent) }
 p { color: var(--cream); font-size: 0.95rem }
-kbd { border-color: rgb(0 0 0 / 0.3); background: rgb(0 0 0 / 0.1); color: inherit }
 
 @media (max-width: 700px) {
-  .row, .primary { flex: 1 1 auto }
+  .row, .next { flex: 1 1 auto }
 }

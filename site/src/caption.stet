@@ -2,6 +2,7 @@
 import icons { Icon }
 import ./alternatives { Alternatives }
 import ./chords { Chord }
+import ./player
 import ./session
 import ./setup { Setup }
 import ./shapes { Shape }
@@ -19,7 +20,7 @@ pub view Caption() {
   }
 
   <section class="caption" aria-label="Current chord">
-    <div class="holding" role="status">
+    <div class="holding" role="status" aria-live={if player.is_playing { "off" }}>
       if session.step is some(step) {
         <h2 class.silent={step.is_marked()}>{step.name}</h2>
         <p>{describe(step, session.setup)}</p>
@@ -38,7 +39,7 @@ pub view Caption() {
         <Icon name={icons.chevron_left}/>
       </button>
       <button
-        class="primary"
+        class="next"
         aria-label="Next chord"
         disabled={@is_stuck}
         on.click={session.step_by(1)}

@@ -51,7 +51,9 @@ fn margins_of(chart: Chart) -> List<Margin> {
 
   // A replay has no cards of its own, so the earliest heading is the one that's left.
   for at, section in reverse chart.sections {
-    if section.size > 0 { margins[chart.at(chart.starts[at]).chord].heading = section.name else "" }
+    if section.size > 0 {
+      margins[chart.at(chart.starts[at]).chord].heading = section.name else ""
+    }
   }
 
   margins

@@ -9,8 +9,10 @@ pub data Ear {}
 
 pub Ear is Speaker {
   fn wake(self) {}
-  fn pluck(self, _pitch: Pitch, _strike: Strike) {}
-  fn damp(self, _string: StringIndex) {}
+  fn now(self) -> F64 { F64(Clock.monotonic_micros()) / 1_000_000.0 }
+  fn pluck(self, _pitch: Pitch, _strike: Strike, _due: F64?) {}
+  fn damp(self, _string: StringIndex, _due: F64?) {}
+  fn withdraw(self) {}
 }
 
 // Every note so far, such as "A2 E3".

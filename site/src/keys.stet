@@ -2,12 +2,14 @@
 import page
 import widgets/dialog
 import widgets/shortcuts { Command }
+import ./player
 import ./session
 import ./setup { StringIndex }
 import ./strings
 import ./synth { Direction }
 
 type Action =
+  | play
   | next
   | previous
   | first
@@ -17,6 +19,7 @@ type Action =
   | help
 
 const commands: List<Command<Action>> = [
+  Command { id: :play, label: "Play or stop", keys: "p" },
   Command { id: :next, label: "Next chord", keys: "space" },
   Command { id: :next, label: "Next chord", keys: "right" },
   Command { id: :previous, label: "Previous chord", keys: "shift+space" },
@@ -45,6 +48,7 @@ pub fn press(event: KeyEvent) {
   chosen = @listener.press(event, commands) else return
   if event.repeat { return }
   match chosen {
+    :play => player.toggle()
     :next => session.step_by(1)
     :previous => session.step_by(-1)
     :first => session.go_to(0)

@@ -1,5 +1,6 @@
 // What a singer needs to see: her lyrics, where she is, and what comes next.
 import ./chart { Chart, Spot }
+import ./player
 import ./sections
 import ./session
 
@@ -13,16 +14,13 @@ pub view Prompt() {
           for at, words in session.chart.lines[spot.line].lyrics key at { <p>{words}</p> }
         </div>
       }
+      next = session.chart.after(session.place, player.is_playing and player.is_looping)
       <div class="place">
-        <p class="next">"Next " <strong>{name_after(session.chart, session.place)}</strong></p>
+        <p class="next">"Next " <strong>{session.chart.chord_at(next).name}</strong></p>
         <p class="round">{describe(session.chart, spot)}</p>
       </div>
     }
   </section>
-}
-
-fn name_after(chart: Chart, place: Int) -> Text {
-  chart.written[chart.at((place + 1) % chart.size()).chord].name
 }
 
 fn describe(chart: Chart, spot: Spot) -> Text {
@@ -30,6 +28,9 @@ fn describe(chart: Chart, spot: Spot) -> Text {
   var parts = List<Text>()
   if section.name is not none or chart.sections.size > 1 { parts.push(sections.label(section)) }
   if section.times > 1 { parts.push("time {spot.round + 1} of {section.times}") }
-  if line.times > 1 { parts.push("time {spot.line_round + 1} of {line.times} on this line") }
+  if line.times > 1 {
+    parts.push("time {spot.line_round + 1} of {line.times} on this line")
+  }
+
   parts.join(" · ")
 }

@@ -2,6 +2,7 @@
 import storage
 import ./catalog { Catalog }
 import ./chart
+import ./player
 import ./rhythm { Rhythm }
 import ./setup { Setup, all_strings }
 import ./song { Song, arrange }
@@ -16,7 +17,7 @@ pub live earlier_songs = @book.value.earlier
 pub live setup = @song.setup
 pub live rhythm = @song.rhythm
 live pins = @song.pins
-live text = @song.line
+pub live text = @song.line
 pub live chart = chart.read(@text)
 live names = @chart.names()
 
@@ -33,6 +34,7 @@ pub live shape = @step?.shape
 pub live pitches = all_strings.map(string => @step?.pitches[string])
 
 pub fn set_line(line: Str) {
+  player.stop()
   @searched = @searched.updated(chart.read(line).names(), @setup, @pins)
   @book.change(it => it.current.line = line)
 
@@ -40,7 +42,13 @@ pub fn set_line(line: Str) {
   @cursor = @place
 }
 
-pub fn go_to(at: Int) { @cursor = at }
+pub fn go_to(at: Int) {
+  @cursor = at
+  player.carry_on()
+}
+
+// Play has reached this place by itself.
+pub fn follow(at: Int) { @cursor = at }
 
 pub fn go_to_chord(chord: Int) { go_to(@chart.place_of(chord, @spot else return)) }
 
@@ -61,11 +69,13 @@ pub fn set_pin(name: Str, tab: Text?) {
 }
 
 pub fn open(other: Song) {
+  player.stop()
   @book.change(it => it.open(other))
   go_to(0)
 }
 
 pub fn start_new() {
+  player.stop()
   @book.change(it => it.start_new())
   go_to(0)
 }

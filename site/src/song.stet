@@ -15,7 +15,12 @@ import ./shapes { Shape }
 pub type Pins = Map<Text, Text>
 
 // `line` is all of the text. It was saved under that name when a song had only one.
-pub data Song { line: Text, setup: Setup = Setup {}, pins: Pins = Map(), rhythm: Rhythm = Rhythm {} }
+pub data Song {
+  line: Text,
+  setup: Setup = Setup {},
+  pins: Pins = Map(),
+  rhythm: Rhythm = Rhythm {},
+}
 
 pub Song is Json
 

@@ -9,73 +9,131 @@ import ./synth
 pub port Speaker {
   // A browser allows sound only after a press, so call this at each one.
   wake()
-  pluck(pitch: Pitch, strike: Strike)
 
-  // Stops a string, along with any pluck of it that's yet to come.
-  damp(string: StringIndex)
+  // In seconds, by the clock that the sound follows.
+  now() -> F64
+
+  // Her own strikes count their delay from now. Play's are planned, and count it from `due`.
+  pluck(pitch: Pitch, strike: Strike, due: F64?)
+
+  // Stops a string now or when it's due, along with any pluck of it that's to come after that.
+  damp(string: StringIndex, due: F64?)
+
+  // Drops the planned plucks that haven't begun, and lets their strings ring on.
+  withdraw()
 }
 
 pub data WebSpeaker {}
 
 pub WebSpeaker is Speaker {
   fn wake(self) { wake_output() }
-  fn pluck(self, pitch: Pitch, strike: Strike) { start_voice(pitch, strike) }
-  fn damp(self, string: StringIndex) { stop_voice(string) }
+  fn now(self) -> F64 { current_time() }
+  fn pluck(self, pitch: Pitch, strike: Strike, due: F64?) { start_voice(pitch, strike, due) }
+  fn damp(self, string: StringIndex, due: F64?) { stop_voice(string, due) }
+  fn withdraw(self) { drop_planned() }
 }
 
 data Output { context: AudioContext, body: AudioNode }
 
 // `start` is by the context's clock.
-data Pluck { source: AudioBufferSourceNode, volume: GainNode, start: F64 }
+data Pluck { source: AudioBufferSourceNode, volume: GainNode, start: F64, is_planned: Bool }
 
-// All of a string's plucks since it was last damped go through `damper`. `waiting` has any of them
-// that may not have begun.
-data Voice { latest: Pluck, waiting: List<Pluck>, damper: GainNode }
+// All of a string's plucks since it was last damped go through `damper`. `plucks` has the one
+// that's ringing and any that are waiting, in the order in which they begin.
+data Voice { plucks: List<Pluck> = [], damper: GainNode }
 
 var opened: Output? = none
 var voices: [Voice?; string_count] = [none; string_count]
+
+// The planned plucks that may not have begun, even of a string that's due to be damped.
+var planned = List<Pluck>()
 
 fn wake_output() {
   if @opened is none and window.supports("AudioContext") { @opened = open_output() }
   if @opened is some(output) and output.context.state != :running { resume(output.context) }
 }
 
-fn start_voice(pitch: Pitch, strike: Strike) {
+// In a browser with no sound, the cards and dots can still keep time.
+fn current_time() -> F64 {
+  output = @opened else return F64(Clock.monotonic_micros()) / 1_000_000.0
+  output.context.current_time
+}
+
+fn start_voice(pitch: Pitch, strike: Strike, due: F64?) {
   output = @opened else return
   context = output.context
   samples = synth.pluck(notes.hertz(pitch), strike.attack, Random.below(1_000_000))
   buffer = AudioBuffer(length: samples.size, sample_rate: synth.sample_rate)
   buffer.copy_to_channel(samples, 0)
 
-  start = context.current_time + strike.delay
-  earlier = @voices[strike.string]
-  var waiting = List<Pluck>()
-  if earlier is some(voice) {
-    fade_out(voice.latest.volume, voice.latest.source, start)
-    waiting = voice.waiting_at(context.current_time)
-  }
-
+  now = context.current_time
+  start = max((due else now) + strike.delay, now)
+  var voice = @voices[strike.string] else Voice { damper: new_damper(output, strike.string) }
   source = AudioBufferSourceNode(context, buffer: buffer)
   volume = GainNode(context)
-  damper = earlier?.damper else new_damper(output, strike.string)
   source.connect(volume)
-  volume.connect(damper)
+  volume.connect(voice.damper)
   source.start(start)
-  latest = Pluck { source, volume, start }
-  @voices[strike.string] = Voice { latest, waiting: waiting + [latest], damper }
+  pluck = Pluck { source, volume, start, is_planned: due is not none }
+  if pluck.is_planned {
+    @planned = @planned.filter(other => other.start >= now) + [pluck]
+  } else {
+    // A stroke of hers takes over from a slower one that it overtakes.
+    voice.drop(other => not other.is_planned and other.start > start)
+  }
+
+  voice.plucks.insert(voice.plucks.partition_point(other => other.start <= start), pluck)
+  voice.hand_over(now)
+  @voices[strike.string] = voice
 }
 
-fn stop_voice(string: StringIndex) {
-  voice = @voices[string].take() else return
-  now = voice.damper.context.current_time
-  fade_out(voice.damper, voice.latest.source, now)
+// Has each pluck ring until the next one begins, and forgets those that have been followed.
+fn Voice.hand_over(edit self, now: F64) {
+  @plucks.remove_range(0, @plucks.find_last_where(pluck => pluck.start < now) else 0)
+  for at, pluck in @plucks {
+    pluck.volume.gain.cancel_scheduled_values(now)
+    match @plucks.get(at + 1) {
+      some(next) => fade_out(pluck.volume, pluck.source, next.start)
+      none => pluck.source.stop(pluck.start + F64(synth.ring_seconds))
+    }
+  }
+}
+
+fn Voice.drop(edit self, is_dropped: fn(Pluck) -> Bool) {
+  for pluck in @plucks {
+    if is_dropped(pluck) { pluck.cancel() }
+  }
+
+  @plucks.retain(pluck => not is_dropped(pluck))
+}
+
+fn Pluck.cancel(self) {
+  @source.stop(0)
+  @volume.disconnect()
+}
+
+fn stop_voice(string: StringIndex, due: F64?) {
+  var voice = @voices[string].take() else return
+  now = current_time()
+  time = max(due else now, now)
 
   // A pluck that began during the fade would be heard in the next chord.
-  for pluck in voice.waiting_at(now) { pluck.volume.disconnect() }
+  voice.drop(pluck => pluck.start >= time)
+  if voice.plucks.last() is some(latest) { fade_out(voice.damper, latest.source, time) }
 }
 
-fn Voice.waiting_at(self, time: F64) -> List<Pluck> {
-  @waiting.filter(pluck => pluck.start >= time)
+fn drop_planned() {
+  now = current_time()
+  for pluck in replace(edit @planned, []) {
+    if pluck.start >= now { pluck.cancel() }
+  }
+
+  for edit sounding in @voices {
+    if edit sounding is some(voice) {
+      voice.plucks.retain(pluck => not pluck.is_planned or pluck.start < now)
+      voice.hand_over(now)
+    }
+  }
 }
 
 // If the browser refuses, the next press asks again.

@@ -2,12 +2,16 @@
 import browser
 import ./neck
 import ./pick { Pick, Strike }
+import ./playhead { Cue }
 import ./session
 import ./setup { StringIndex, all_strings, string_count }
 import ./shiver { Ring }
 import ./song { Step }
 import ./speaker { Speaker }
 import ./synth { Direction }
+
+// In strings a second.
+const usual_speed = 55.0
 
 pub var rings: [Ring?; string_count] = [none; string_count]
 pub var has_played = false
@@ -20,33 +24,35 @@ tested claim every string in all_strings {
   if @rings[string] is some(ring) { session.pitches[string] == ring.pitch }
 }
 
-fn play(strikes: [Strike]) {
+// Only Play's strikes have a time when they're `due`.
+fn play(strikes: [Strike], due: F64? = none) {
   claim never uses Speaker.pluck except [pluck]
-  claim before pluck(step, _) { identical(session.step, some(step)) }
+  claim before pluck(step, _, _) { identical(session.step, some(step)) }
 
   Speaker.wake()
-  damp_changed_strings()
-  for strike in strikes { pluck(session.step else return, strike) }
+  damp_changed_strings(due)
+  for strike in strikes { pluck(session.step else return, strike, due) }
 }
 
-fn pluck(step: Step, strike: Strike) {
-  claim before Speaker.pluck(pitch, struck) {
+fn pluck(step: Step, strike: Strike, due: F64?) {
+  claim before Speaker.pluck(pitch, struck, _) {
     step.pitches[struck.string] == pitch
       and step.shape is not none
       and song.names_a_chord_with(step.name, pitch)
   }
 
   pitch = step.pitches[strike.string] else return
-  Speaker.pluck(pitch, strike)
-  @rings[strike.string] = Ring { pitch, force: strike.attack.force, age: -strike.delay }
+  Speaker.pluck(pitch, strike, due)
+  wait = strike.delay + if due is some(time) { time - Speaker.now() } else { 0.0 }
+  @rings[strike.string] = Ring { pitch, force: strike.attack.force, age: -wait }
   @has_played = true
 }
 
 // A note rings on into the next chord only if the new shape has that same note on that string.
-fn damp_changed_strings() {
+pub fn damp_changed_strings(due: F64? = none) {
   for string in all_strings {
     if @rings[string] is some(ring) and session.pitches[string] != ring.pitch {
-      Speaker.damp(string)
+      Speaker.damp(string, due)
       @rings[string] = none
     }
   }
@@ -73,10 +79,28 @@ task age_rings {
 }
 
 // Strums the strings that the shape sounds, at a speed in strings a second.
-pub fn strum(direction: Direction, speed: F64 = 55.0) {
-  play(
-    pick.sweep(all_strings.filter(string => session.pitches[string] is not none), direction, speed)
-  )
+pub fn strum(direction: Direction, speed: F64 = usual_speed) {
+  play(pick.sweep(sounding_strings(), direction, speed))
+}
+
+fn sounding_strings() -> List<StringIndex> {
+  all_strings.filter(string => session.pitches[string] is not none)
+}
+
+// Plans the cue's stroke, on the shape that the hand holds.
+pub fn play_cue(cue: Cue) {
+  stroke = cue.stroke else return
+  sounding = sounding_strings()
+  if sounding.is_empty() { return }
+  var strikes = match stroke {
+    :strum(direction) => pick.sweep(sounding, direction, usual_speed)
+    :pluck(count) => pick.tap([sounding[count % sounding.size]])
+  }
+
+  // A strum is hurried if need be, so that it's over well before the next cue, and the next step.
+  hurry = min(cue.seconds / 2.0 / (F64(string_count) / usual_speed), 1.0)
+  for edit strike in strikes { strike.delay *= hurry }
+  play(strikes, due: cue.time)
 }
 
 pub fn tap(string: StringIndex) { play(pick.tap([string])) }

@@ -1,0 +1,62 @@
+// Plays the song in time.
+import ./playhead
+import ./session
+import ./speaker { Speaker }
+import ./strings
+
+// Timers are unsteady, so each cue is taken this many seconds early, and its sound is planned for
+// the very moment. The hand thus reaches each chord just before it's heard, as a real one does.
+const lead = 0.05
+
+// A stroke that would be later than this is skipped.
+const grace = 0.01
+
+pub var is_looping = false
+pub live is_playing = keep_time.running
+
+pub fn set_looping(is_on: Bool) { @is_looping = is_on }
+
+pub fn toggle() {
+  if @is_playing { stop() } else if session.spot is not none { keep_time() }
+}
+
+pub fn stop() {
+  if not @is_playing { return }
+  keep_time.stop()
+  Speaker.withdraw()
+}
+
+// She has chosen a step, so Play goes on from the start of that.
+pub fn carry_on() {
+  if not @is_playing { return }
+  Speaker.withdraw()
+  strings.damp_changed_strings()
+  keep_time()
+}
+
+action keep_time() {
+  restart if running
+
+  Speaker.wake()
+  var head = playhead.start_at(session.chart, session.place, Speaker.now() + lead)
+  loop {
+    // This is read once, so that the page gets its turn even if the cues come too fast to play.
+    horizon = Speaker.now() + lead
+    while head.due <= horizon {
+      cue = head.advance(session.chart, session.rhythm, @is_looping)
+      session.follow(cue.place)
+      strings.damp_changed_strings(due: cue.time)
+      if Speaker.now() <= cue.time + grace { strings.play_cue(cue) }
+    }
+
+    seconds = max(head.due - lead - Speaker.now(), 0.002)
+    await sleep(Duration.from_float_seconds(seconds) else panic("a cue is due within a beat"))
+  }
+}
+
+// Another tab can change these too.
+task stop_for_changes {
+  restart on session.text, session.rhythm.beats
+
+  stop()
+}

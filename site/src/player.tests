@@ -1,0 +1,193 @@
+import codec
+import json
+import test_tabs { BrowserTab, css, open_tab, wait }
+import ./ear { Ear, heard }
+import ./notes
+import ./rhythm { Pattern, Rhythm }
+import ./samples { harbor }
+import ./song { Song }
+import ./speaker { Speaker }
+
+with test_tabs, Speaker = Ear {}
+
+// Opens it at 120. The strings' shiver is slow to simulate, so there are few frames.
+fn open_song(line: Str, pattern: Pattern = :folk) -> BrowserTab {
+  song = Song { line, rhythm: Rhythm { tempo: 120, pattern } }
+  tab = open_tab("/#{codec.base64(json.encode(song))}")
+  tab.set_frame_rate(1)
+  tab
+}
+
+// The ear's clock catches up with the page's only at a frame, or at the end of a wait.
+fn listen(time: Duration) {
+  for _ in 0..time / 20ms { wait(20ms) }
+}
+
+fn since_start(due: F64) -> F64 {
+  start = Speaker.pluck.calls.filter_map(call => call.args.due)[0]
+  ((due - start) * 1000.0).round() / 1000.0
+}
+
+// Each of Play's strokes, as its time and its notes, such as "0.5 C3 E3".
+fn strokes() -> List<Text> {
+  var played = List<Text>()
+  for call in Speaker.pluck.calls {
+    due = call.args.due else continue
+    if call.args.strike.delay == 0.0 { played.push("{since_start(due)}") }
+    played[played.size - 1] += " {notes.usual_name(call.args.pitch)}{notes.octave(call.args.pitch)}"
+  }
+
+  played
+}
+
+const c_down = "C3 E3 G3 C4 E4"
+const c_up = "E4 C4 G3 E3 C3"
+const g_down = "G2 B2 D3 G3 B3 G4"
+const g_up = "G4 B3 G3 D3 B2 G2"
+
+fn chord(tab: BrowserTab) -> Text { tab.texts(css("h2")).join("") }
+
+test "Play strums Folk in time, and the guitar follows" {
+  tab = open_song("| C G |")
+  tab.click("Play")
+  listen(1.9s)
+  expect strokes() == [
+    "0 {c_down}",
+    "0.5 {c_down}",
+    "0.75 {c_up}",
+    "1 {g_down}",
+    "1.25 {g_up}",
+    "1.5 {g_down}",
+    "1.75 {g_up}",
+  ]
+
+  expect tab.name_of(css(".strings")) == "A guitar, holding 3 2 0 0 0 3"
+  expect tab.texts(css(".chord[aria-current]")) == ["G"] and tab.count(css(".blur")) == 6
+}
+
+test "P starts from the current step, and stops there with the strings ringing" {
+  tab = open_song("| C G |")
+  for key in ["space", "p"] { tab.press(key) }
+  listen(1.1s)
+  tab.press("p")
+  damps = Speaker.damp.calls.size
+  listen(5s)
+  expect strokes() == ["0 {g_down}", "0.25 {g_up}", "0.5 {g_down}", "0.75 {g_up}", "1 {c_down}"]
+  expect chord(tab) == "C" and tab.is_visible("Play") and Speaker.withdraw.calls.size == 1
+  expect Speaker.damp.calls.size == damps
+}
+
+test "P is only a letter while she's typing, and nothing plays a song with no steps" {
+  tab = open_song("C")
+  tab.press_in("Chords", "p")
+  expect tab.is_visible("Play")
+  tab.type("Chords", "[Bridge]")
+  for key in ["escape", "p"] { tab.press(key) }
+  expect tab.is_disabled("Play") and heard() == ""
+}
+
+test "Picked goes round the sounding strings" {
+  (line, expected) =
+    each(("| C D |", "C3 E3 G3 C4 D3 A3 D4 F♯4 C3"), ("C", "C3 E3 G3 C4 E4 C3 E3 G3 C3"))
+  tab = open_song(line, :picked)
+  tab.press("p")
+  listen(2.1s)
+  names = expected.words().list()
+  expect strokes() == List<Text>.filled_by(9, at => "{F64(at) / 4.0} {names[at]}")
+}
+
+test "a rest and an unknown name take their time in silence" {
+  tab = open_song("C N.C. Xyz G", :beats)
+  tab.press("p")
+  listen(6.1s)
+  expect strokes() == ["0 {c_down}", "0.5 {c_down}", "1 {c_down}", "1.5 {c_down}", "6 {g_down}"]
+  expect Speaker.damp.calls.map(call => since_start(call.args.due else 0.0)) == [2.0; 5]
+}
+
+test "Play visits Harbor's steps as Space does, and is back at 28" {
+  set_time_limit(120s)
+  tab = open_song(harbor, :beats)
+  var by_space = List<Text>(), by_play = List<Text>()
+  for _ in 0..=20 {
+    by_space.push(tab.texts(css("h2, .prompt")).join(" "))
+    tab.press("space")
+  }
+
+  for key in ["home", "p"] { tab.press(key) }
+  listen(200ms)
+  for _ in 0..=56 {
+    shown = tab.texts(css("h2, .prompt")).join(" ")
+    if by_play.last() != shown { by_play.push(shown) }
+    listen(500ms)
+  }
+
+  expect by_play == by_space and strokes()[56] == "28 A2 E3 A3 C4 E4"
+}
+
+test "a step, a card or a section carries on from its start at once" {
+  tab = open_song("[One]\nC\n[Two]\n| C G |")
+  tab.press("p")
+  listen(600ms)
+  how = each("key", "card", "section", "same card")
+  match how {
+    "key" => tab.press("left")
+    "card" => tab.press_in("G: 3 2 0 0 0 3", "enter")
+    "section" => tab.press_in("Two", "enter")
+    else => tab.press_in(css(".chord[aria-current]"), "enter")
+  }
+
+  listen(520ms)
+  expect Speaker.withdraw.calls.size == 1
+  expect strokes()[2..]
+    == if how is "key" | "card" {
+      ["0.6 {g_down}", "0.85 {g_up}", "1.1 {g_down}"][..]
+    } else {
+      ["0.6 {c_down}", "1.1 {c_down}"][..]
+    }
+}
+
+test "the tempo and pattern change as it plays, and her own strums sound" {
+  tab = open_song("C G", :beats)
+  tab.press("p")
+  listen(300ms)
+  tab.type("Tempo", "60")
+  for key in ["enter", "up"] { tab.press(key) }
+  listen(800ms)
+  tab.press_in("Picked", "enter")
+  listen(2.5s)
+  expect strokes() == ["0 {c_down}", "0.5 {c_down}", "1.5 E4", "2 C3", "2.5 E3", "3 G3", "3.5 G2"]
+
+  expect Speaker.pluck.calls.count(call => call.args.due is none) == 5
+}
+
+test "changing the text or the beats stops it, and so does opening or starting a song" {
+  set_time_limit(120s)
+  tab = open_song("C G")
+  tab.press("p")
+  listen(600ms)
+  tab.press_in("4 beats", "enter")
+  expect tab.is_visible("Stop")
+  same = Song { line: "C G", rhythm: Rhythm { tempo: 120 } }
+  match each("letter", "beats", "Campfire", "New song", "link", "tab's text", "tab's beats") {
+    "letter" => tab.press_in("Chords", "m")
+    "beats" => tab.press_in("3 beats", "enter")
+    "link" => tab.visit("/#{codec.base64(json.encode(same))}")
+    "tab's text" => tab.store(:local, "songbook", `{"current":{"line":""}}`)
+    "tab's beats" =>
+      tab.store(:local, "songbook", `{"current":{"line":"C G","rhythm":{"beats":3}}}`)
+    item => for label in ["Songs", item] { tab.press_in(label, "enter") }
+  }
+
+  listen(3s)
+  expect strokes().size == 2 and Speaker.withdraw.calls.size == 1 and tab.is_visible("Play")
+}
+
+test "neither a reload nor a link starts it playing" {
+  tab = open_song("C G")
+  listen(1s)
+  expect heard() == ""
+  tab.press("p")
+  tab.reload()
+  listen(3s)
+  expect heard() == c_down and tab.is_visible("Play")
+}
