@@ -2,16 +2,18 @@
 import widgets/dialog
 import ./chords { Chord }
 import ./diagram { Diagram }
+import ./player
 import ./search
 import ./session
+import ./shapes { Shape }
 import ./strings
 
-pub view Alternatives(name: Str, chord: Chord, on.close) {
+pub view Alternatives(name: Str, chord: Chord, held: Shape?, on.close) {
   live capo = session.setup.capo
 
   fn choose(tab: Text?) {
     session.set_pin(name, tab)
-    strings.strum(:down, speed: 25.0)
+    if not player.is_playing { strings.strum(:down, speed: 25.0) }
     on.close()
   }
 
@@ -23,11 +25,7 @@ pub view Alternatives(name: Str, chord: Chord, on.close) {
     <div class="choices">
       for at, candidate in search.candidates(chord, session.setup) key at {
         tab = candidate.shape.tab(@capo)
-        <button
-          class="plain choice"
-          aria-pressed={session.shape == candidate.shape}
-          on.click={choose(tab)}
-        >
+        <button class="plain choice" aria-pressed={held == candidate.shape} on.click={choose(tab)}>
           <Diagram shape={candidate.shape} capo={@capo}/>
           <small>{tab}</small>
         </button>

@@ -9,15 +9,18 @@ import ./shapes { Shape }
 import ./song { Step }
 
 pub view Caption() {
-  var is_choosing = false
+  // The written chord whose shapes are showing, and its name. Play may have gone on from it.
+  var choosing: (Int, Text)? = none
   live is_stuck = session.chart.size() < 2
 
   // Another tab or a link can change the chord while its shapes are showing.
   task close_old_choices {
-    restart on session.step?.name
+    restart on session.step?.name, player.is_playing
 
-    @is_choosing = false
+    if not player.is_playing and session.step?.name != @choosing?.1 { @choosing = none }
   }
+
+  fn show_choices() { @choosing = (session.spot?.chord else return, session.step?.name else return) }
 
   <section class="caption" aria-label="Current chord">
     <div class="holding" role="status" aria-live={if player.is_playing { "off" }}>
@@ -27,7 +30,7 @@ pub view Caption() {
       }
     </div>
     <div class="row">
-      <button class="ghost" disabled={session.shape is none} on.click={@is_choosing = true}>
+      <button class="ghost" disabled={session.shape is none} on.click={show_choices()}>
         <Icon name={icons.hand}/>"Other shapes"
       </button>
       <button
@@ -48,8 +51,8 @@ pub view Caption() {
       </button>
     </div>
   </section>
-  if @is_choosing and session.step is some(step) and step.chord is some(chord) {
-    <Alternatives name={step.name} chord={chord} on.close={@is_choosing = false}/>
+  if @choosing is some((at, name)) and chords.parse(name) is some(chord) {
+    <Alternatives name={name} chord={chord} held={session.steps.get(at)?.shape} on.close={@choosing = none}/>
   }
 }
 

@@ -5,11 +5,17 @@ import ./pick { Strike }
 import ./setup { StringIndex }
 import ./speaker { Speaker }
 
-pub data Ear {}
+// Just under a second into the test, its clock jumps by `stall` seconds, as if the page had stood still.
+pub data Ear { stall: F64 = 0.0 }
 
 pub Ear is Speaker {
   fn wake(self) {}
-  fn now(self) -> F64 { F64(Clock.monotonic_micros()) / 1_000_000.0 }
+
+  fn now(self) -> F64 {
+    time = F64(Clock.monotonic_micros()) / 1_000_000.0
+    if time < 0.9 { time } else { time + @stall }
+  }
+
   fn pluck(self, _pitch: Pitch, _strike: Strike, _due: F64?) {}
   fn damp(self, _string: StringIndex, _due: F64?) {}
   fn withdraw(self) {}

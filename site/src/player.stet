@@ -1,5 +1,5 @@
 // Plays the song in time.
-import ./playhead
+import ./playhead { Cue }
 import ./session
 import ./speaker { Speaker }
 import ./strings
@@ -10,6 +10,8 @@ const lead = 0.05
 
 // A stroke that would be later than this is skipped.
 const grace = 0.01
+
+var latest: Cue? = none
 
 pub var is_looping = false
 pub live is_playing = keep_time.running
@@ -44,6 +46,7 @@ action keep_time() {
     horizon = Speaker.now() + lead
     while head.due <= horizon {
       cue = head.advance(session.chart, session.rhythm, @is_looping)
+      @latest = cue
       session.follow(cue.place)
       strings.damp_changed_strings(due: cue.time)
       if Speaker.now() <= cue.time + grace { strings.play_cue(cue) }
@@ -51,6 +54,16 @@ action keep_time() {
 
     seconds = max(head.due - lead - Speaker.now(), 0.002)
     await sleep(Duration.from_float_seconds(seconds) else panic("a cue is due within a beat"))
+  }
+}
+
+// A new shape drops the old one's waiting plucks, so a stroke that hasn't begun is planned again.
+task follow_new_shapes {
+  restart on session.setup, session.pins
+
+  if @is_playing and @latest is some(cue) and Speaker.now() < cue.time {
+    Speaker.withdraw()
+    strings.play_cue(cue)
   }
 }
 

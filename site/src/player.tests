@@ -1,7 +1,7 @@
 import codec
 import json
 import test_tabs { BrowserTab, css, open_tab, wait }
-import ./ear { Ear, heard }
+import ./ear { Ear, heard, strikes }
 import ./notes
 import ./rhythm { Pattern, Rhythm }
 import ./samples { harbor }
@@ -190,4 +190,75 @@ test "neither a reload nor a link starts it playing" {
   tab.reload()
   listen(3s)
   expect heard() == c_down and tab.is_visible("Play")
+}
+
+test "a looped chorus takes a capo in its stride, keeps time, and stops at a letter" {
+  set_time_limit(300s)
+  tab = open_song(harbor)
+  for label in ["Chorus ×2", "Loop section", "Play"] { tab.press_in(label, "enter") }
+  listen(1140ms)
+  tab.press_in("Raise the capo", "enter")
+  listen(200ms)
+  expect tab.name_of(css(".strings")) == "A guitar, holding x x 4 3 2 2"
+  expect strokes()[3..] == ["1 {g_down}", "1.25 G4 D4 B3 G3"]
+  var seen = List<Text>()
+  for _ in 0..17 {
+    if seen.last() != chord(tab) { seen.push(chord(tab)) }
+    expect tab.texts(css(".section[aria-current]")) == ["Chorus ×2"]
+    expect tab.texts(css(".prompt strong")) != ["Am"]
+    listen(500ms)
+  }
+
+  expect seen.join(" ") == "G F G C G F G C G"
+  tab.press_in("Chords", "a")
+  plucks = strikes().size
+  listen(1s)
+  expect strikes().size == plucks and Speaker.withdraw.calls.size == 1
+}
+
+test "a loop takes the section that she steps into, and ends when she turns it off" {
+  tab = open_song("[A]\nC\n[B]\nG\n[C]\nD", :picked)
+  for label in ["Loop section", "Play"] { tab.press_in(label, "enter") }
+  tab.press("space")
+  listen(3900ms)
+  expect chord(tab) == "G"
+  tab.press_in("Loop section", "enter")
+  listen(200ms)
+  expect chord(tab) == "D"
+}
+
+test "a stroke that's already planned is planned again from a new shape" {
+  tab = open_song("G", :beats)
+  tab.press("p")
+  listen(520ms)
+  tab.press_in("Raise the capo", "enter")
+  expect strokes() == ["0 {g_down}", "0.5 {g_down}", "0.5 G2 D3 G3 B3 D4 G4"]
+  expect Speaker.withdraw.calls.size == 1
+}
+
+test "she can pin a chord that Play has gone on from, and it adds no stroke" {
+  tab = open_song("| Am G |", :beats)
+  for label in ["Play", "Other shapes"] { tab.press_in(label, "enter") }
+  listen(1200ms)
+  expect tab.texts(css("h2")) == ["G", "Shapes for Am"]
+  expect tab.texts(css(".choice[aria-pressed=true]")) == ["x 0 2 2 1 0"]
+  tab.press_in("5 7 7 5 5 5", "enter")
+  listen(900ms)
+  expect strokes().size == 5 and strokes()[4] == "2 A2 E3 A3 C4 E4 A4"
+}
+
+test "after a stall, the strokes that were missed are skipped" with Speaker = Ear { stall: 2.3 } {
+  tab = open_song("C G Am", :beats)
+  tab.press("p")
+  listen(1900ms)
+  expect strokes() == ["0 {c_down}", "0.5 {c_down}", "3.5 {g_down}", "4 A2 E3 A3 C4 E4"]
+  expect chord(tab) == "Am"
+}
+
+test "even in a crowded bar at 240, each strum is over within its step" {
+  tab = open_song("| {"E G ".repeat(8)}|", :beats)
+  tab.type("Tempo", "240")
+  for key in ["enter", "p"] { tab.press(key) }
+  listen(980ms)
+  expect strokes().size == 16 and strikes().all(strike => strike.delay < 1.0 / 32.0)
 }

@@ -16,7 +16,7 @@ pub live song = @book.value.current
 pub live earlier_songs = @book.value.earlier
 pub live setup = @song.setup
 pub live rhythm = @song.rhythm
-live pins = @song.pins
+pub live pins = @song.pins
 pub live text = @song.line
 pub live chart = chart.read(@text)
 live names = @chart.names()
