@@ -2,10 +2,10 @@ h1 { font-size: clamp(1.3rem, 5.5vw, 1.7rem); font-weight: 600; color: var(--cre
 h1 em { color: var(--amber) }
 
 .song { display: grid; grid-template-columns: minmax(16rem, 26%) minmax(0, 1fr); gap: 0.6rem 1rem }
-.chart { display: grid; grid-template-columns: minmax(0, 1fr); grid-template-rows: auto 1fr; gap: 0.3rem }
+.chart { display: grid; grid-template-columns: minmax(0, 1fr); align-content: center; gap: 0.3rem }
 
 /* The field never grows, since that would push the guitar off the screen. */
-.field { position: relative; min-height: 6.5rem }
+.field { position: relative; min-height: 10.6rem }
 
 textarea {
   position: absolute;
@@ -40,4 +40,5 @@ textarea::placeholder { font-style: italic; word-spacing: normal }
 
 @media (max-width: 700px) {
   .song { grid-template-columns: minmax(0, 1fr) }
+  .field { min-height: 6.5rem }
 }

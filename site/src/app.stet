@@ -27,7 +27,10 @@ view Page() {
     </header>
     <div class="song">
       <ChordField/>
-      <div class="chart"><Sections/><Cards/></div>
+      <div class="chart">
+        if session.chart.sections.any(section => section.name is not none) { <Sections/> }
+        <Cards/>
+      </div>
       <Transport/>
       <Prompt/>
     </div>

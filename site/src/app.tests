@@ -1,6 +1,9 @@
-import test_tabs { BrowserTab, css, open_tab }
+import json
+import test_tabs { BrowserTab, css, open_tab, wait }
 import ./ear { open_song }
 import ./samples { harbor }
+import ./song { Song }
+import ./songbook { Songbook }
 
 with test_tabs
 
@@ -199,6 +202,34 @@ test "a rest is silent, but only mistakes are marked" {
   expect tab.count(css(".string.silent")) == 6
   tab.type("Chords", "/ C x10")
   expect cards(tab) == ["/: Unknown chord", "C: x 3 2 0 1 0", "x10: Unknown chord"]
+}
+
+test "the help explains each part of the notation" {
+  tab = open_tab("/")
+  tab.press("?")
+  written = tab.texts(css(".notation dt")).join(" ")
+  for part in ["#", ">", "[", "x2", "|", "/", "N.C."] { expect written.contains(part) }
+}
+
+test "however long the song, the guitar, the lyrics and Play fit a laptop's screen, or a phone's" {
+  set_time_limit(120s)
+  (width, height) = each((1280, 620), (1366, 650), (1536, 700), (360, 640))
+  verse = "[A verse with a long name]\nAm F | C G x2\n{"> {"la ".repeat(30)}\n".repeat(5)}"
+  tab = open_tab("/")
+  tab.resize(width, height)
+  tab.store(:local, "songbook", json.encode(Songbook { current: Song { line: verse.repeat(40) } }))
+  tab.press("left")
+  wait(2s)
+  expect not tab.overflows_horizontally(css("html"))
+  for box in tab.bounding_boxes(css("[aria-current]")) {
+    expect 0.0 <= box.x and box.x + box.width <= F64(width)
+  }
+
+  // A phone may have to be scrolled to them.
+  boxes = tab.bounding_boxes(css(".transport, .lyrics, .stage"))
+  top = if width > 700 { 0.0 } else { boxes[0].y }
+  expect boxes.size == 3
+    and boxes.all(box => top <= box.y and box.y + box.height <= top + F64(height))
 }
 
 test "random use breaks nothing" {

@@ -38,6 +38,17 @@ const commands: List<Command<Action>> = [
   Command { id: :help, label: "How to play", keys: "?" },
 ]
 
+const notation: List<(Text, Text)> = [
+  ("# Harbor", "The title, which Songs shows."),
+  ("[Verse]", "Begins a section. With no chords under it, it replays the last Verse that has some."),
+  ("Am F", "Each name takes a bar, in a line with no bar lines."),
+  ("| C G | F |", "Bars, whose names share the time equally."),
+  ("F / / G", "A slash takes time as a name does, and holds the chord before it."),
+  ("N.C.", "A rest."),
+  ("x2", "From x2 to x9, it repeats the heading’s section, or the line of chords, that it ends."),
+  ("> By the sea", "Lyrics for the line of chords above."),
+]
+
 pub var shows_help = false
 var listener = shortcuts.Listener()
 
@@ -76,6 +87,19 @@ pub view Help() {
       <strong>"Bb F#m C7 Dmaj7 Asus4 Cadd9 E5 Bdim Gaug Am7b5 E7#9 D/F#"</strong>
       ". With a capo they still sound as they’re named."
     </p>
+    <h3>"Writing a song"</h3>
+    <dl class="notation">
+      for (written, meaning) in notation key written {
+        <dt><code>{written}</code></dt>
+        <dd>{meaning}</dd>
+      }
+    </dl>
+    <p>
+      "Play goes round the song from the current chord, in the tempo, beats and pattern that you set. "
+      "Loop section keeps it in the section that you’re in, and you can strum or step as it plays."
+    </p>
+    <h3>"Keys"</h3>
+    <p>"In the song’s field, Enter starts another line, and Escape goes to the guitar."</p>
     <shortcuts.Sheet commands={commands}/>
     <footer><button on.click={@shows_help = false}>"Close"</button></footer>
   </dialog.Dialog>

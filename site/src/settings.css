@@ -1,13 +1,13 @@
 .settings {
   display: flex;
   flex-wrap: wrap;
-  gap: 0.9rem clamp(0.6rem, 2vw, 1.75rem);
+  gap: 0.9rem clamp(0.6rem, 1.5vw, 1.75rem);
   padding-top: 0.8rem;
   border-top: 1px solid rgb(255 255 255 / 0.08);
 }
 
 .group { display: grid; grid-template-rows: auto 1fr; align-items: center; gap: 0.35rem }
-.group:first-child { flex: 1 1 auto }
+.tuning { flex: 1 1 auto }
 
 h3 {
   margin: 0;
@@ -17,7 +17,7 @@ h3 {
   text-transform: uppercase;
 }
 
-.rhythm .group { flex: none }
+.rhythm { display: contents }
 .tempo { width: 5rem }
 
 .presets { width: 9.5rem }

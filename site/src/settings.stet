@@ -11,9 +11,9 @@ import ./tunings { NamedTuning }
 pub view Settings() {
   live now = session.setup
 
-  <RhythmSettings/>
-  <section class="settings" aria-label="Guitar and hand">
-    <div class="group" role="group" aria-label="Open strings">
+  <section class="settings" aria-label="Rhythm, guitar and hand">
+    <RhythmSettings/>
+    <div class="group tuning" role="group" aria-label="Open strings">
       <h3>"Tuning"</h3>
       <div class="row">
         <TuningMenu/>
@@ -77,7 +77,7 @@ view RhythmSettings() {
     }
   }
 
-  <section class="settings rhythm" aria-label="Rhythm">
+  <div class="rhythm">
     <div class="group">
       <h3>"Tempo"</h3>
       <input
@@ -120,7 +120,7 @@ view RhythmSettings() {
         }
       </div>
     </div>
-  </section>
+  </div>
 }
 
 fn allow_barres(allows_barres: Bool) { session.set_setup(Setup { ..session.setup, allows_barres }) }

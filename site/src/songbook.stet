@@ -12,7 +12,28 @@ pub table Example | title: Str     | line: Str                                | 
   mist            | "Morning mist" | "Dsus2 Cadd9 G/B Gm/Bb Dsus4 D"          | :dadgad
   porch           | "Back porch"   | "G C G G7 C Cm G D7"                     | :open_g
   garage          | "Garage"       | "D5 F5 G5 D5 Bb5 C5"                     | :drop_d
+  lantern         | "Lantern light" | lantern_light | :standard
 }
+
+const lantern_light = """
+  # Lantern light
+  [Intro]
+  | G | C D | x2
+  [Verse]
+  G Em C D
+  > I left a lantern on the landing, and the kettle on the flame
+  | G | Em | Am7 D | G |
+  > And every boat that’s passing, I keep calling it your name
+  [Chorus] x2
+  | C | G / / D | Em | C D |
+  > Come home, come home, while the lantern’s burning low
+  [Bridge]
+  | Am | Em | C | D / / N.C. |
+  > And if the tide should turn against you, I will wait
+  [Chorus]
+  [Ending]
+  C D G /
+  """
 
 // An example sets up the guitar, and leaves the reach and the barres as the player has them.
 pub fn Example.song(self, hand: Setup = Setup {}) -> Song {

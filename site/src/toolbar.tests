@@ -64,15 +64,17 @@ test "a song opens at its first chord, and an untouched example isn't kept as on
   tab = open_tab("/")
   tab.press("space")
   for label in ["Songs", "Campfire", "Songs"] { tab.click(label) }
-  expect tab.texts(css("h2")) == ["G"] and tab.count(css("[role=menuitem]")) == 7
+  expect tab.texts(css("h2")) == ["G"] and tab.count(css("[role=menuitem]")) == 8
 }
 
 test "her song outlasts an evening of trying the examples with a capo" {
   set_time_limit(120s)
   tab = open_song("Am F")
   for capo in [1, 2] {
-    for example in Example.all {
-      for label in ["Songs", example.title] { tab.click(label) }
+    for at in 0..Example.all.size {
+      // By its place, since one that she has changed may be listed under the same title.
+      for label in ["Songs", css("[role=menuitem]:nth-of-type({at + 2})")] { tab.click(label) }
+      expect tab.value("Chords") == Example.all[at].line
       for _ in 0..capo { tab.click("Raise the capo") }
     }
   }
