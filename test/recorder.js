@@ -23,6 +23,14 @@ function installRecorder({ rate, seconds, hasEcho }) {
       await paused;
     },
 
+    // Moves the clock in small steps, and never faster than the page's timers, so Play keeps up.
+    async play(time) {
+      for (const end = context.currentTime + time; context.currentTime < end; ) {
+        await this.wait(0.008);
+        await new Promise(done => setTimeout(done, 10));
+      }
+    },
+
     async finish() {
       run();
       return Array.from((await rendering).getChannelData(0), sample => (isAwake ? sample : 0));

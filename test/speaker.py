@@ -25,12 +25,12 @@ RECORDER = pathlib.Path(__file__).with_name("recorder.js").read_text()
 class Page:
     """A tab that's open at a line of chords. The H in these lines is a name that can't be read."""
 
-    def __init__(self, line, has_echo=False):
+    def __init__(self, line, has_echo=False, **rhythm):
         self.profile = browser.call("Target.createBrowserContext")
         tab = browser.call("Target.createTarget", url="about:blank", **self.profile)
         self.session = browser.call("Target.attachToTarget", flatten=True, **tab)["sessionId"]
         options = json.dumps({"rate": RATE, "seconds": SECONDS, "hasEcho": has_echo})
-        song = base64.b64encode(json.dumps({"line": line}).encode()).decode()
+        song = base64.b64encode(json.dumps({"line": line, "rhythm": rhythm}).encode()).decode()
         self.call("Page.enable")
         self.call("Page.addScriptToEvaluateOnNewDocument", source=f"{RECORDER}installRecorder({options})")
         self.call("Page.navigate", url=f"{browser.address}#{song}")
@@ -74,6 +74,14 @@ class Page:
 
     def wait(self, seconds):
         self.run(f"recorder.wait({seconds})")
+
+    def play(self, seconds):
+        """Presses Play, whose first stroke is due 0.05 s later, and lets it run."""
+        self.press("p", "KeyP")
+        self.run(f"recorder.play({seconds})")
+
+    def stop(self):
+        self.press("p", "KeyP")
 
     def finish(self):
         samples = self.run("recorder.finish()")
@@ -185,6 +193,52 @@ class Speaker(unittest.TestCase):
         sound = page.finish()
         self.assertGreater(peak(sound, 0.55, 0.6), AUDIBLE)
         self.assertLess(peak(sound, 0.7), SILENCE)
+
+
+class Play(unittest.TestCase):
+    def test_a_chord_is_heard_from_the_start_of_its_step_to_the_end(self):
+        page = Page("| E N.C. H G |", tempo=120, pattern="beats")
+        page.play(1.7)
+        page.stop()
+        sound = page.finish()
+        self.assertEqual(peak(sound, 0, 0.05), 0)
+        self.assertLess(peak(sound, 0.65, 1.55), SILENCE)
+        for start in [0.05, 0.53, 1.55]:
+            self.assertGreater(peak(sound, start, start + 0.02), AUDIBLE)
+
+    def test_no_pluck_begins_after_she_stops(self):
+        for pattern, seconds, notes in [("picked", 0.27, [C3]), ("beats", 0.052, [C3]), ("beats", 0.02, [])]:
+            page = Page("C", tempo=120, pattern=pattern)
+            page.play(seconds)
+            page.stop()
+            self.assertEqual(notes_in(page.finish(), 0.4), notes)
+
+    def test_the_strings_ring_out_though_their_next_stroke_was_planned(self):
+        page = Page("C", tempo=120, pattern="beats")
+        page.play(0.52)
+        page.stop()
+        sound = page.finish()
+        self.assertEqual(notes_in(sound, 0.7), [C3, E3, G3])
+        self.assertLess(peak(sound, 0.55), peak(sound, 0.4, 0.55))
+
+    def test_stopping_drops_the_plucks_of_steps_that_the_hand_has_already_left(self):
+        page = Page(f"| {'C Am ' * 50}|", has_echo=True, tempo=240)
+        page.play(0.03)
+        page.stop()
+        self.assertEqual(peak(page.finish()), 0)
+
+    def test_a_step_drops_the_planned_stroke_even_of_a_note_that_it_shares(self):
+        page = Page("C Am", tempo=40, pattern="picked")
+        page.play(0.77)
+        page.step_to("Am")
+        self.assertEqual(notes_in(page.finish(), 0.95), [A2])
+
+    def test_her_own_pluck_sounds_just_before_one_of_plays_and_outlasts_a_stop(self):
+        page = Page("C", tempo=120, pattern="picked")
+        page.play(0.27)
+        page.press("4", "Digit4")
+        page.stop()
+        self.assertEqual(notes_in(page.finish(), 0.4), [C3, E3])
 
 
 with chromium.browse(os.environ["SITE"]) as browser:
