@@ -1,11 +1,12 @@
 // A stand-in for the speaker, by which page tests hear what's played.
-import test_tabs { BrowserTab, open_tab }
+import test_tabs { BrowserTab, open_tab, wait }
 import ./notes { Pitch }
 import ./pick { Strike }
 import ./setup { StringIndex }
 import ./speaker { Speaker }
 
-// Just under a second into the test, its clock jumps by `stall` seconds, as if the page had stood still.
+// Just under a second into the test, its clock jumps by `stall` seconds, as if the page had stood
+// still.
 pub data Ear { stall: F64 = 0.0 }
 
 pub Ear is Speaker {
@@ -19,6 +20,11 @@ pub Ear is Speaker {
   fn pluck(self, _pitch: Pitch, _strike: Strike, _due: F64?) {}
   fn damp(self, _string: StringIndex, _due: F64?) {}
   fn withdraw(self) {}
+}
+
+// The ear's clock catches up with the page's only at a frame, or at the end of a wait.
+pub fn listen(time: Duration) {
+  for _ in 0..time / 20ms { wait(20ms) }
 }
 
 // Every note so far, such as "A2 E3".

@@ -1,7 +1,7 @@
 import codec
 import json
-import test_tabs { BrowserTab, css, open_tab, wait }
-import ./ear { Ear, heard, strikes }
+import test_tabs { BrowserTab, css, open_tab }
+import ./ear { Ear, heard, listen, strikes }
 import ./notes
 import ./rhythm { Pattern, Rhythm }
 import ./samples { harbor }
@@ -16,11 +16,6 @@ fn open_song(line: Str, pattern: Pattern = :folk) -> BrowserTab {
   tab = open_tab("/#{codec.base64(json.encode(song))}")
   tab.set_frame_rate(1)
   tab
-}
-
-// The ear's clock catches up with the page's only at a frame, or at the end of a wait.
-fn listen(time: Duration) {
-  for _ in 0..time / 20ms { wait(20ms) }
 }
 
 fn since_start(due: F64) -> F64 {

@@ -2,7 +2,7 @@
 import codec
 import random
 import test_tabs { BrowserTab, css, open_tab, wait }
-import ./ear { Ear, damped, open_song }
+import ./ear { Ear, damped, listen, open_song }
 import ./speaker { Speaker }
 
 with test_tabs, Speaker = Ear {}
@@ -153,6 +153,42 @@ test "however the chord changes in mid-stroke, each string sounds just the note 
 
   // Each kind of change was really made, while strings were ringing.
   expect damping_changes == Set.of(Change.all)
+}
+
+test "whatever she changes while it plays, Play plucks just the notes that are shown, or stops" {
+  set_time_limit(480s)
+  tab = open_song(lines[0])
+  tab.set_frame_rate(1)
+  var dice = random.new(each(1, 2)), listener = Listener {}, planned = 0
+  for _ in 0..2 {
+    var changes = Change.all.map(change => change)
+    dice.shuffle(edit changes)
+    for change in changes {
+      if tab.is_visible("Play") {
+        tab.type("Chords", "| C Am7 D/F# | Em G x2")
+        for key in ["escape", "p"] { tab.press(key) }
+      }
+
+      for _ in 0..=dice.below(6) {
+        planned += listener.listen(tab).size
+        listen(140ms)
+      }
+
+      tab.press_in(css("#guitar"), one_of(["down", "up", "3"], edit dice))
+      _ = listener.listen(tab)
+      make(change, tab, edit dice)
+      _ = listener.listen(tab)
+      goes_on = change is :step | :setting | :pin
+      expect tab.is_visible("Stop") == goes_on
+      if not goes_on {
+        listen(700ms)
+        expect listener.listen(tab) == []
+      }
+    }
+  }
+
+  // Play really was playing.
+  expect planned > 50
 }
 
 test "a hidden tab's strings are damped when another tab changes the chord" {
