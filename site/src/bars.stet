@@ -24,8 +24,34 @@ pub fn read_repeat(word: Str) -> Times? {
   if digit is '2'..='9' { Int(digit - '0') } else { none }
 }
 
+// The steps follow one another with no gap or overlap, from the line's start to `end`.
+pub spec fn runs_until(steps: [Written], end: Int) -> Bool {
+  if steps.is_empty() { return end == 0 }
+  steps[0].span.start == 0
+    and steps[steps.size - 1].span.end == end
+    and every at in 1..steps.size { steps[at].span.start == steps[at - 1].span.end }
+}
+
+// Where a name begins, if it's at `at` among `count` that share a bar equally.
+spec fn share_start(bar: Int, at: Int, count: Int) -> Int {
+  require count > 0
+
+  (bar * count + at) * bar_ticks / count
+}
+
+spec fn has_its_step(steps: [Written], names: [Text], bar: Int, at: Int) -> Bool {
+  require 0 <= at < names.size
+
+  names[at] == slash or any step in steps {
+    step.name == names[at] and step.span.start == share_start(bar, at, names.size)
+  }
+}
+
 // Gives the line's steps, and how many times it's played.
 pub fn read_chords(line: Str) -> (List<Written>, Times) {
+  claim runs_until(result.0, result.0.last()?.span.end else 0)
+  claim if result.0.last() is some(step) { step.span.end % bar_ticks == 0 }
+
   var bars = line.split('|').list().map(bar => names_in(bar))
   var times: Times = 1
   if bars.sum(names => names.size) > 1
@@ -40,9 +66,21 @@ pub fn read_chords(line: Str) -> (List<Written>, Times) {
 }
 
 fn share_out(bars: [List<Text>]) -> List<Written> {
+  proved require every names in bars { not names.is_empty() }
+
+  // Each bar lasts exactly a bar, whatever it holds, and each name begins on its own share.
+  claim runs_until(result, bars.size * bar_ticks)
+  claim every bar, names in bars {
+    every at in 0..names.size { has_its_step(result, names, bar, at) }
+  }
+
   var steps = List<Written>()
   for bar, names in bars {
+    invariant runs_until(steps, bar * bar_ticks)
+
     for at, name in names {
+      invariant runs_until(steps, bar * bar_ticks + at * bar_ticks / names.size)
+
       start = bar * bar_ticks + at * bar_ticks / names.size
       end = bar * bar_ticks + (at + 1) * bar_ticks / names.size
       if name == slash and not steps.is_empty() {

@@ -20,7 +20,9 @@ pub view Caption() {
     if not player.is_playing and session.step?.name != @choosing?.1 { @choosing = none }
   }
 
-  fn show_choices() { @choosing = (session.spot?.chord else return, session.step?.name else return) }
+  fn show_choices() {
+    @choosing = (session.spot?.chord else return, session.step?.name else return)
+  }
 
   <section class="caption" aria-label="Current chord">
     <div class="holding" role="status" aria-live={if player.is_playing { "off" }}>
@@ -52,7 +54,12 @@ pub view Caption() {
     </div>
   </section>
   if @choosing is some((at, name)) and chords.parse(name) is some(chord) {
-    <Alternatives name={name} chord={chord} held={session.steps.get(at)?.shape} on.close={@choosing = none}/>
+    <Alternatives
+      name={name}
+      chord={chord}
+      held={session.steps.get(at)?.shape}
+      on.close={@choosing = none}
+    />
   }
 }
 

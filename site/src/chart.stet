@@ -26,6 +26,14 @@ pub type Chart {
   pub readonly starts: List<Int>,
   turns: List<Turn>,
 }
+  claim are_end_to_end(@sections, @starts)
+
+// Each section begins where the one before it ends, after all of its repeats.
+spec fn are_end_to_end(sections: [Section], starts: [Int]) -> Bool {
+  starts.size == sections.size + 1 and starts[0] == 0 and every at, section in sections {
+    starts[at + 1] == starts[at] + section.size * section.times
+  }
+}
 
 pub fn title_of(text: Str) -> Text? {
   for typed in text.lines() {
@@ -94,6 +102,8 @@ fn close(take section: Section, edit sections: List<Section>) {
 }
 
 fn starts_of(sections: [Section]) -> List<Int> {
+  claim are_end_to_end(sections, result)
+
   var starts: List<Int> = [0]
   for at, section in sections { starts.push(starts[at] + section.step_count()) }
   starts
@@ -104,8 +114,19 @@ pub fn Chart.size(self) -> Int { @starts[@sections.size] }
 
 pub fn Chart.names(self) -> List<Text> { @written.map(chord => chord.name) }
 
+pub spec fn Chart.is_in_section(self, place: Int, section: Int) -> Bool {
+  0 <= section < @sections.size and @starts[section] <= place < @starts[section + 1]
+}
+
 pub fn Chart.at(self, place: Int) -> Spot {
   require 0 <= place < @size()
+  claim @is_in_section(place, result.section)
+
+  // A section plays the same turns in the same order, every time round.
+  spec played = @sections[result.section]
+  spec step = place - @starts[result.section] - result.round * played.size
+  claim 0 <= result.round < played.times and 0 <= step < played.size
+  claim @turns.get(played.first + step)?.chord == result.chord
 
   section = @starts.partition_point(start => start <= place) - 1
   (offset, size) = (place - @starts[section], @sections[section].size)
@@ -117,6 +138,15 @@ pub fn Chart.chord_at(self, place: Int) -> read Written { @written[@at(place).ch
 
 // The song goes round, or in a loop just the section does.
 pub fn Chart.after(self, place: Int, is_looping: Bool) -> Int {
+  require 0 <= place < @size()
+  spec here = @at(place).section
+  claim if is_looping {
+    result == if @is_in_section(place + 1, here) { place + 1 } else { @starts[here] }
+      and @is_in_section(result, here)
+  } else {
+    result == if place + 1 == @size() { 0 } else { place + 1 }
+  }
+
   section = @at(place).section
   if is_looping and place + 1 == @starts[section + 1] { return @starts[section] }
   (place + 1) % @size()

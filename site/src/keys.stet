@@ -40,7 +40,10 @@ const commands: List<Command<Action>> = [
 
 const notation: List<(Text, Text)> = [
   ("# Harbor", "The title, which Songs shows."),
-  ("[Verse]", "Begins a section. With no chords under it, it replays the last Verse that has some."),
+  (
+    "[Verse]",
+    "Begins a section. With no chords under it, it replays the last Verse that has some.",
+  ),
   ("Am F", "Each name takes a bar, in a line with no bar lines."),
   ("| C G | F |", "Bars, whose names share the time equally."),
   ("F / / G", "A slash takes time as a name does, and holds the chord before it."),

@@ -5,14 +5,14 @@ import ./setup { Setup }
 import ./song { Song }
 import ./tunings { NamedTuning }
 
-pub table Example | title: Str     | line: Str                                | tuning: NamedTuning {
-  walking         | "Walking down" | "C G/B Am Em F C/G Dm7 G7"               | :standard
-  campfire        | "Campfire"     | "G D Em C G Dsus4 D G"                   | :standard
-  lounge          | "Late set"     | "Dm9 G13 Cmaj9 A7#5 Fm7 Bb7 Ebmaj7 G7b9" | :standard
-  mist            | "Morning mist" | "Dsus2 Cadd9 G/B Gm/Bb Dsus4 D"          | :dadgad
-  porch           | "Back porch"   | "G C G G7 C Cm G D7"                     | :open_g
-  garage          | "Garage"       | "D5 F5 G5 D5 Bb5 C5"                     | :drop_d
-  lantern         | "Lantern light" | lantern_light | :standard
+pub table Example | title: Str      | line: Str                                | tuning: NamedTuning {
+  walking         | "Walking down"  | "C G/B Am Em F C/G Dm7 G7"               | :standard
+  campfire        | "Campfire"      | "G D Em C G Dsus4 D G"                   | :standard
+  lounge          | "Late set"      | "Dm9 G13 Cmaj9 A7#5 Fm7 Bb7 Ebmaj7 G7b9" | :standard
+  mist            | "Morning mist"  | "Dsus2 Cadd9 G/B Gm/Bb Dsus4 D"          | :dadgad
+  porch           | "Back porch"    | "G C G G7 C Cm G D7"                     | :open_g
+  garage          | "Garage"        | "D5 F5 G5 D5 Bb5 C5"                     | :drop_d
+  lantern         | "Lantern light" | lantern_light                            | :standard
 }
 
 const lantern_light = """
