@@ -76,8 +76,6 @@ fn share_out(bars: [List<Text>]) -> List<Written> {
 
   var steps = List<Written>()
   for bar, names in bars {
-    invariant runs_until(steps, bar * bar_ticks)
-
     for at, name in names {
       invariant runs_until(steps, bar * bar_ticks + at * bar_ticks / names.size)
 
