@@ -257,3 +257,14 @@ test "even in a crowded bar at 240, each strum is over within its step" {
   listen(980ms)
   expect strokes().size == 16 and strikes().all(strike => strike.delay < 1.0 / 32.0)
 }
+
+test "a tempo that's half typed is left alone as the chords go by" {
+  tab = open_song("| C G |")
+  tab.press("p")
+  tab.type("Tempo", "1")
+  listen(1100ms)
+  for key in ["3", "2", "enter"] { tab.press(key) }
+
+  // Asking for a box runs this in Chromium, whose field is the one that she types in.
+  expect tab.value("Tempo") == "132" and tab.bounding_box("Stop").height > 0.0
+}

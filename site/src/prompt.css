@@ -15,6 +15,8 @@
   scrollbar-width: thin;
 }
 
+.lyrics.long { font-size: 0.95rem; line-height: 1rem }
+
 p { max-width: none; margin: 0 }
 .place { display: grid; align-content: center; max-width: 45%; margin-left: auto; text-align: right }
 .place p { overflow: hidden; color: var(--muted-foreground); text-overflow: ellipsis; white-space: nowrap }

@@ -10,8 +10,9 @@ pub view Prompt() {
   <section class="prompt" aria-label="Your place in the song">
     if session.spot is some(spot) {
       if @has_lyrics {
-        <div class="lyrics" key={spot.line}>
-          for at, words in session.chart.lines[spot.line].lyrics key at { <p>{words}</p> }
+        lyrics = session.chart.lines[spot.line].lyrics
+        <div class="lyrics" class.long={lyrics.size > 2} key={spot.line}>
+          for at, words in lyrics key at { <p>{words}</p> }
         </div>
       }
       next = session.chart.after(session.place, player.is_playing and player.is_looping)

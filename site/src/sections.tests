@@ -1,6 +1,9 @@
-import test_tabs { BrowserTab, css }
+import codec
+import json
+import test_tabs { BrowserTab, css, open_tab }
 import ./ear { open_song }
 import ./samples { harbor }
+import ./song { Song }
 
 with test_tabs
 
@@ -61,4 +64,16 @@ test "a heading with nothing to replay is marked, and has no steps" {
   for key in ["escape", "space"] { tab.press(key) }
   expect tab.texts(css(".section")) == ["Start", "Bridge No chords", "Verse"]
   expect tab.count(css(".section.silent")) == 1 and place(tab) == "Next C | Verse | G"
+}
+
+test "four lines of lyrics under one line of chords all show, on a laptop or a phone" {
+  words = "I left a lantern on the landing for you, my dear"
+  tab = open_tab("/#{codec.base64(json.encode(Song { line: "C x4{"\n> {words}".repeat(4)}" }))}")
+  (width, height) = each((1280, 620), (360, 640))
+  tab.resize(width, height)
+  expect tab.texts(css(".lyrics p")) == [words; 4]
+  frame = tab.bounding_box(css(".lyrics"))
+  for box in tab.bounding_boxes(css(".lyrics p")) {
+    expect frame.y <= box.y and box.y + box.height <= frame.y + frame.height
+  }
 }
