@@ -10,8 +10,9 @@ pub data Line { first: Int, end: Int, times: Times, lyrics: List<Text> = [] }
 data Turn { chord: Int, line: Int, round: Int }
 
 // It plays `size` of the chart's turns, from `first` on. A replay shares those of the section that
-// it replays, and has none if there's no such section. Chords before any heading have no name.
-pub data Section { name: Text?, times: Times, first: Size, size: Size }
+// it replays, and has none if there's no such section. Chords before any heading have no name. Only
+// a heading with no chords under it has `own_words`, with one for each of its > lines.
+pub data Section { name: Text?, times: Times, first: Size, size: Size, own_words: List<Text> = [] }
 
 pub fn Section.step_count(self) -> Int { @size * @times }
 
@@ -59,7 +60,8 @@ pub fn read(text: Str) -> Chart {
     line = unicode.trim(typed)
     if line.starts_with("#") { continue }
     if line.strip_prefix(">") is some(words) {
-      if open.size > 0 { lines[lines.size - 1].lyrics.push(unicode.trim(words)) }
+      edit lyrics = if open.size > 0 { lines[lines.size - 1].lyrics } else { open.own_words }
+      lyrics.push(unicode.trim(words))
     } else if read_heading(line) is some((name, times)) {
       close(open, edit sections)
       open = Section { name, times, first: turns.size, size: 0 }
@@ -69,6 +71,7 @@ pub fn read(text: Str) -> Chart {
       chords = Line { first: written.size, end: written.size + steps.size, times }
       turns.append(turns_of(chords, lines.size))
       open.size = turns.size - open.first
+      open.own_words.clear()  // It isn't a replay after all.
       written.append(steps)
       lines.push(chords)
     }
@@ -135,6 +138,23 @@ pub fn Chart.at(self, place: Int) -> Spot {
 }
 
 pub fn Chart.chord_at(self, place: Int) -> read Written { @written[@at(place).chord] }
+
+pub fn Chart.has_lyrics(self) -> Bool {
+  @lines.any(line => not line.lyrics.is_empty())
+    or @sections.any(section => section.size > 0 and not section.own_words.is_empty())
+}
+
+// A replay's own words go one to each line of chords, and the last line takes any that are left.
+pub fn Chart.lyrics_at(self, spot: Spot) -> List<Text> {
+  section = @sections[spot.section]
+  if section.own_words.is_empty() { return @lines[spot.line].lyrics }
+
+  at = spot.line - @turns[section.first].line
+  if at >= section.own_words.size { return [] }
+  is_last = spot.line == @turns[section.first + section.size - 1].line
+  end = if is_last { section.own_words.size } else { at + 1 }
+  section.own_words[at..end].filter(words => not words.is_empty())
+}
 
 // The song goes round, or in a loop just the section does.
 pub fn Chart.after(self, place: Int, is_looping: Bool) -> Int {

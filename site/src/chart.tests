@@ -48,6 +48,7 @@ type Typed =
   | heading(name: Name, is_shouted: Bool, times: Count)
   | chords(count: Count, times: Count)
   | lyrics
+  | bare_lyrics
   | title
   | blank
 
@@ -63,6 +64,7 @@ fn text_of(page: [Typed]) -> Text {
       :chords(count, times) =>
         List.filled_by(count, at => "{row}.{at}").join(" ") + repeat_mark(times)
       :lyrics => "> words {row}"
+      :bare_lyrics => ">"
       :title => "# Title"
       :blank => ""
     }
@@ -77,16 +79,33 @@ fn repeat_mark(times: Int) -> Text {
   if times == 1 { "" } else { " x{times}" }
 }
 
-// The steps under a heading at `row`, or at -1 for the top of the page, played once.
-fn steps_under(page: [Typed], row: Int) -> List<Text> {
-  var steps = List<Text>()
+// The > lines below `row`, as far as the next heading or line of chords.
+fn words_under(page: [Typed], row: Int) -> List<Text> {
+  var lyrics = List<Text>()
+  for below in row + 1..page.size {
+    if page[below] is :heading(..) | :chords(..) { break }
+    if page[below] is :lyrics { lyrics.push("words {below}") }
+    if page[below] is :bare_lyrics { lyrics.push("") }
+  }
+
+  lyrics
+}
+
+// The steps under a heading at `row`, or at -1 for the top of the page, played once. A replay's
+// `own_words` are dealt out to the lines of chords.
+fn steps_under(page: [Typed], row: Int, own_words: [Text] = []) -> List<Text> {
+  var rows = List<Int>()
   for below in row + 1..page.size {
     if page[below] is :heading(..) { break }
+    if page[below] is :chords(..) { rows.push(below) }
+  }
+
+  var steps = List<Text>()
+  for line, below in rows {
     :chords(count, times) = page[below] else continue
-    var lyrics = List<Text>()
-    for lower in below + 1..page.size {
-      if page[lower] is :heading(..) | :chords(..) { break }
-      if page[lower] is :lyrics { lyrics.push("words {lower}") }
+    var lyrics = if own_words.is_empty() { words_under(page, below) } else { [] }
+    for at, words in own_words {
+      if min(at, rows.size - 1) == line and words != "" { lyrics.push(words) }
     }
 
     for round in 0..times {
@@ -107,7 +126,7 @@ fn written_out(page: [Typed]) -> List<Text> {
     var once = steps_under(page, row)
     for above in reverse 0..row {
       if once.is_empty() and page[above] is :heading(other, _, _) and other == name {
-        once = steps_under(page, above)
+        once = steps_under(page, above, own_words: words_under(page, row))
       }
     }
 
@@ -119,15 +138,40 @@ fn written_out(page: [Typed]) -> List<Text> {
   steps
 }
 
-test "the playing order agrees with a song that's written out" (page: Page) {
+fn expect_as_written_out(page: [Typed]) {
   chart = read(text_of(page))
   steps = spots(chart).map(spot => {
     section = (chart.sections[spot.section].name else "top").lower_ascii()
-    (name, lyrics) = (chart.written[spot.chord].name, chart.lines[spot.line].lyrics.join("/"))
+    (name, lyrics) = (chart.written[spot.chord].name, chart.lyrics_at(spot).join("/"))
     "{section} {spot.round}: {name}, line round {spot.line_round}, {lyrics}"
   })
 
   expect steps == written_out(page)
+}
+
+test "the playing order agrees with a song that's written out" (page: Page) {
+  expect_as_written_out(page)
+}
+
+test "so do a replay's own words, however many lines of chords and of words there are" {
+  verse = Typed.heading(:verse, false, 2)
+  var page: List<Typed> = [:chords(1, 1), verse, :lyrics]
+  for _ in 0..each(1, 2, 3) { page.extend([:chords(2, 2), :blank, :lyrics]) }
+  page.push(verse)
+  for _ in 0..each(0..5) { page.push(each(Typed.lyrics, Typed.bare_lyrics)) }
+  page.extend([verse, verse, :lyrics])
+  expect_as_written_out(page)
+}
+
+test "words change no chord, time or order" (page: Page) {
+  sung = read(text_of(page))
+  unsung = read(text_of(page.map(typed => if typed is :lyrics | :bare_lyrics {
+    Typed.blank
+  } else {
+    typed
+  })))
+
+  expect sung.written == unsung.written and spots(sung) == spots(unsung)
 }
 
 test "a card leads to its chord, in the same section and round if it can" (page: Page, pick: u16) {

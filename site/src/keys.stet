@@ -49,7 +49,10 @@ const notation: List<(Text, Text)> = [
   ("F / / G", "A slash takes time as a name does, and holds the chord before it."),
   ("N.C.", "A rest."),
   ("x2", "From x2 to x9, it repeats the heading’s section, or the line of chords, that it ends."),
-  ("> By the sea", "Lyrics for the line of chords above."),
+  (
+    "> By the sea",
+    "Lyrics for the line of chords above. Under a replay’s heading they’re its own words, one to each line of chords, and a bare > skips a line.",
+  ),
 ]
 
 pub var shows_help = false

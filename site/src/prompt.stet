@@ -5,13 +5,13 @@ import ./sections
 import ./session
 
 pub view Prompt() {
-  live has_lyrics = session.chart.lines.any(line => not line.lyrics.is_empty())
+  live has_lyrics = session.chart.has_lyrics()
 
   <section class="prompt" aria-label="Your place in the song">
     if session.spot is some(spot) {
       if @has_lyrics {
-        lyrics = session.chart.lines[spot.line].lyrics
-        <div class="lyrics" class.long={lyrics.size > 2} key={spot.line}>
+        lyrics = session.chart.lyrics_at(spot)
+        <div class="lyrics" class.long={lyrics.size > 2} key={(spot.section, spot.line)}>
           for at, words in lyrics key at { <p>{words}</p> }
         </div>
       }

@@ -1,6 +1,7 @@
 import codec
 import json
 import test_tabs { BrowserTab, css, open_tab }
+import ./chart
 import ./ear { open_song }
 import ./samples { harbor }
 import ./song { Song }
@@ -64,6 +65,57 @@ test "a heading with nothing to replay is marked, and has no steps" {
   for key in ["escape", "space"] { tab.press(key) }
   expect tab.texts(css(".section")) == ["Start", "Bridge No chords", "Verse"]
   expect tab.count(css(".section.silent")) == 1 and place(tab) == "Next C | Verse | G"
+}
+
+// The chord and the words at each of the next steps.
+fn sung(tab: BrowserTab, count: Int) -> List<Text> {
+  List.filled_by(count, _ => {
+    shown = tab.texts(css("h2")) + tab.texts(css(".lyrics p"))
+    tab.press("space")
+    shown.join("/")
+  })
+}
+
+const five_verses = """
+  [Verse]
+  Am F
+  > one
+  C G
+  > two
+  [Verse] x2
+  > three
+  > four
+  > five
+  [Verse]
+  >
+  > six
+  [Verse]
+  > seven
+  [Verse]
+  """
+
+test "each replay shows its own words, or else those that are written with the chords" {
+  tab = open_song(five_verses)
+  expect chart.read(five_verses).size() == 24
+    and tab.count(css(".chord.silent, .section.silent")) == 0
+  for verse in [
+    "Am/one F/one C/two G/two",
+    "Am/three F/three C/four/five G/four/five",
+    "Am/three F/three C/four/five G/four/five",
+    "Am F C/six G/six",
+    "Am/seven F/seven C G",
+    "Am/one F/one C/two G/two",
+  ] {
+    expect sung(tab, 4).join(" ") == verse
+  }
+
+  expect place(tab) == "one | Next F | Verse | Am"
+  expect tab.attribute(section(1), "aria-current") == "location"
+}
+
+test "a replay's words show even if they're the only ones in the song" {
+  tab = open_song("[Verse]\nAm F\n[Verse]\n> late words")
+  expect sung(tab, 5) == ["Am", "F", "Am/late words", "F/late words", "Am"]
 }
 
 test "four lines of lyrics under one line of chords all show, on a laptop or a phone" {
