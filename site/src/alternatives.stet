@@ -10,6 +10,7 @@ import ./strings
 
 pub view Alternatives(name: Str, chord: Chord, held: Shape?, on.close) {
   live capo = session.setup.capo
+  live choices = search.choices(chord, session.pins.get(name), session.setup)
 
   fn choose(tab: Text?) {
     session.set_pin(name, tab)
@@ -23,7 +24,7 @@ pub view Alternatives(name: Str, chord: Chord, held: Shape?, on.close) {
       "The most comfortable come first. Pin one, and it’s used for every {name}, with the other chords fitted around it."
     </p>
     <div class="choices">
-      for at, candidate in search.candidates(chord, session.setup) key at {
+      for at, candidate in @choices key at {
         tab = candidate.shape.tab(@capo)
         <button class="plain choice" aria-pressed={held == candidate.shape} on.click={choose(tab)}>
           <Diagram shape={candidate.shape} capo={@capo}/>

@@ -1,5 +1,5 @@
 import codec
-import test_tabs { css, open_tab }
+import test_tabs { BrowserTab, css, open_tab }
 import ./ear { Ear, heard, open_song }
 import ./speaker { Speaker }
 
@@ -33,6 +33,22 @@ test "a pin stays when a setting lets in easier shapes" {
   tab = open_song("Cm7")
   for label in ["Barres", "Other shapes", "x 3 1 3 x 3", "Barres"] { tab.click(label) }
   expect tab.is_visible("Cm7: x 3 1 3 x 3") and tab.count(css(".pinned")) == 1
+}
+
+fn offered(tab: BrowserTab) -> List<Text> { tab.texts(css(".choice small")) }
+
+fn chosen(tab: BrowserTab) -> List<Text> { tab.texts(css(".choice[aria-pressed=true] small")) }
+
+test "a pin that isn't among the 24 comes first, but not while it's set aside" {
+  tab = open_song("E7#9")
+  tab.click("Other shapes")
+  easiest = offered(tab)
+  song = `{"line":"E7#9","pins":{"E7#9":"x 7 6 7 8 x"}}`
+  tab.visit("/#{codec.base64(song)}")
+  expect easiest.size == 24 and offered(tab) == ["x 7 6 7 8 x"] + easiest
+  expect chosen(tab) == ["x 7 6 7 8 x"]
+  for label in ["Close", "Raise the capo", "Other shapes"] { tab.click(label) }
+  expect not offered(tab).has("x 7 6 7 8 x") and tab.is_visible("Unpin")
 }
 
 test "the shapes don't come back by themselves, after another tab has emptied the line" {

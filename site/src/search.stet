@@ -64,6 +64,14 @@ pub fn with_tab(tab: Str, chord: Chord, setup: Setup) -> List<Candidate> {
   found.filter(candidate => candidate.shape.tab(setup.capo) == tab)
 }
 
+// What Other shapes shows: the easiest, and before them the pinned one if it isn't among those.
+pub fn choices(chord: Chord, pin: Text?, setup: Setup) -> List<Candidate> {
+  easiest = candidates(chord, setup)
+  tab = pin else return easiest
+  if easiest.any(candidate => candidate.shape.tab(setup.capo) == tab) { return easiest }
+  with_tab(tab, chord, setup) + easiest
+}
+
 fn all_candidates(chord: Chord, setup: Setup) -> List<Candidate> {
   claim every candidate in result {
     rules.keeps_the_rules(candidate.shape, chord, setup)
