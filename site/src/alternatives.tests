@@ -1,5 +1,5 @@
 import codec
-import test_tabs { BrowserTab, css, open_tab }
+import test_tabs { BrowserTab, css, open_blank_tab, open_tab }
 import ./ear { Ear, heard, open_song }
 import ./speaker { Speaker }
 
@@ -74,4 +74,131 @@ test "the shapes stay open just as long as their chord does" {
 
     expect tab.texts(css("dialog h2")).join("") == if line == "Am G" { "Shapes for Am" } else { "" }
   }
+}
+
+fn pin_own(tab: BrowserTab, text: Str) {
+  tab.click("Other shapes")
+  tab.type("Your own shape", text)
+  tab.press("enter")
+}
+
+// The notes of one more downstroke.
+fn downstroke(tab: BrowserTab) -> Text {
+  before = heard().size
+  tab.press("down")
+  heard()[before..].trim()
+}
+
+test "a shape that she types is pinned, played, offered first, kept, shared and unpinned" {
+  set_time_limit(120s)
+  tab = open_song("E7#9 A7 E7#9")
+  tab.click("Other shapes")
+  easiest = offered(tab)
+  for key in ["x", "7", "6", "7", "8", "x", "enter"] { tab.press(key) }
+  expect tab.count(css("dialog")) == 0 and heard() == "E3 A♭3 D4 G4"
+  expect downstroke(tab) == "E3 A♭3 D4 G4"
+
+  tab.reload()
+  tab.click("Copy link")
+  (_, fragment) = (tab.copied() else "").cut('#')
+  for showing in [tab, open_tab("/#{fragment else ""}", browser: "friend")] {
+    expect showing.count("E7#9: x 7 6 7 8 x") == 2 and showing.count(css(".pinned")) == 2
+    showing.click("Other shapes")
+    expect offered(showing) == ["x 7 6 7 8 x"] + easiest and chosen(showing) == ["x 7 6 7 8 x"]
+  }
+
+  tab.click("Unpin")
+  expect tab.count("E7#9: 0 2 0 1 0 3") == 2 and tab.count(css(".pinned")) == 0
+  tab.click("Other shapes")
+  expect easiest.size == 24 and offered(tab) == easiest
+}
+
+test "one that was already offered keeps its place among the 24" {
+  tab = open_song("D")
+  tab.click("Other shapes")
+  easiest = offered(tab)
+  tab.type("Your own shape", "10 12 12 11 10 10")
+  tab.click("Pin")
+  expect downstroke(tab) == "D3 A3 D4 F♯4 A4 D5"
+  tab.click("Other shapes")
+  expect easiest.size == 24 and offered(tab) == easiest and chosen(tab) == ["10 12 12 11 10 10"]
+}
+
+test "her frets are counted from the capo" {
+  tab = open_song("F#7#9")
+  for _ in 0..2 { tab.click("Raise the capo") }
+  pin_own(tab, " X 7 6 7 8 X ")
+  expect tab.is_visible("F#7#9: x 7 6 7 8 x") and downstroke(tab) == "F♯3 B♭3 E4 A4"
+}
+
+test "they're played in her tuning" {
+  tab = open_song("G")
+  for label in ["Tuning: Standard", "DADGAD"] { tab.click(label) }
+  pin_own(tab, "5554xx")
+  expect downstroke(tab) == "G2 D3 G3 B3"
+}
+
+test "what isn't six frets, or breaks a rule, changes nothing and gets a sentence" {
+  set_time_limit(120s)
+  tab = open_song("E7#9")
+  pin_own(tab, "x7678x")
+  tab.click("Other shapes")
+  (saved, before) = (tab.stored(:local, "songbook"), heard())
+  for (text, beginning) in [
+    ("", "Type six frets"),
+    ("x7678", "That’s only 5 frets"),
+    ("x7678xx", "That’s 7 frets"),
+    ("x 7 6 7 8 q", "“q” isn’t a fret"),
+    ("x 7 6 7 8 -1", "“-” isn’t a fret"),
+    ("x7677x", "String 2 would play F♯"),
+    ("x76783", "That covers 6 frets"),
+  ] {
+    tab.type("Your own shape", text)
+    expect tab.count(css("dialog [role=alert]")) == 0
+    tab.press("enter")
+    expect tab.texts(css("dialog [role=alert]"))[0].starts_with(beginning)
+    expect tab.value("Your own shape") == text and chosen(tab) == ["x 7 6 7 8 x"]
+    expect tab.stored(:local, "songbook") == saved and heard() == before
+  }
+
+  tab.type("Your own shape", "07678x")
+  tab.press("enter")
+  expect tab.is_visible("E7#9: 0 7 6 7 8 x") and downstroke(tab) == "E2 E3 A♭3 D4 G4"
+}
+
+test "keys in the field don't pluck, step or start Play" {
+  tab = open_song("C G")
+  tab.click("Other shapes")
+  for key in ["1", "space", "6", "p", "?", "down", "up", "left", "right", "home"] {
+    tab.press_in("Your own shape", key)
+  }
+
+  expect heard() == "" and tab.texts(css("h2")) == ["C", "Shapes for C"]
+  tab.press("escape")
+  expect tab.is_visible("Play") and tab.count(css("dialog, .pinned")) == 0
+}
+
+test "on a phone the field fits, and waits for a tap" {
+  tab = open_blank_tab()
+  tab.add_touch_screen()
+  tab.resize(360, 640)
+  tab.visit("/")
+  tab.tap("Other shapes")
+  expect tab.is_focused(css(".choice:first-child"))
+  tab.tap("Pin")
+  for box in tab.bounding_boxes(css(".own > *")) {
+    expect 0.0 <= box.x
+      and box.x + box.width <= 360.0
+      and 0.0 <= box.y
+      and box.y + box.height <= 640.0
+  }
+}
+
+test "on a laptop, Unpin is in sight below 25 shapes" {
+  tab = open_song("E7#9")
+  tab.resize(1280, 620)
+  pin_own(tab, "x7678x")
+  tab.click("Other shapes")
+  box = tab.bounding_box("Unpin")
+  expect offered(tab).size == 25 and box.y + box.height <= 600.0
 }

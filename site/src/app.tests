@@ -211,6 +211,14 @@ test "the help explains each part of the notation" {
   for part in ["#", ">", "[", "x2", "|", "/", "N.C."] { expect written.contains(part) }
 }
 
+test "the help explains her own shapes, and a replay's own words" {
+  tab = open_tab("/")
+  tab.press("?")
+  for words in ["Your own shape", "x7678x", "its own words"] {
+    expect tab.has_text(css("dialog"), words)
+  }
+}
+
 test "however long the song, the guitar, the lyrics and Play fit a laptop's screen, or a phone's" {
   set_time_limit(120s)
   (width, height) = each((1280, 620), (1366, 650), (1536, 700), (360, 640))

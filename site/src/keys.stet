@@ -93,6 +93,12 @@ pub view Help() {
       <strong>"Bb F#m C7 Dmaj7 Asus4 Cadd9 E5 Bdim Gaug Am7b5 E7#9 D/F#"</strong>
       ". With a capo they still sound as they’re named."
     </p>
+    <p>
+      "To pin a shape that Other shapes lacks, type it in Your own shape there, and press Enter. "
+      "Give six frets, thickest string first and counted from the capo, with 0 for open and x for a string that isn’t played: "
+      <code>"x7678x"</code>
+      ". If a fret has two digits, put spaces between all six. It has to be the chord, and suit your reach and barres."
+    </p>
     <h3>"Writing a song"</h3>
     <dl class="notation">
       for (written, meaning) in notation key written {

@@ -242,6 +242,23 @@ test "she can pin a chord that Play has gone on from, and it adds no stroke" {
   expect strokes().size == 5 and strokes()[4] == "2 A2 E3 A3 C4 E4 A4"
 }
 
+test "she can type a shape over several bars, and Play takes it up the next time round" {
+  set_time_limit(120s)
+  tab = open_song("| E7#9 A7 |", :picked)
+  for label in ["Play", "Other shapes"] { tab.press_in(label, "enter") }
+  for key in "x space 7 space 6 space 7 space 8 space x".words() {
+    listen(500ms)
+    tab.press(key)
+  }
+
+  expect tab.value("Your own shape") == "x 7 6 7 8 x"
+  tab.press("enter")
+  listen(1400ms)
+  expect strokes()[24..] == ["6 E3", "6.25 A♭3", "6.5 D4", "6.75 G4"]
+  expect strokes().size == strikes().size and tab.is_visible("Stop")
+  for at, stroke in strokes() { expect stroke.starts_with("{F64(at) / 4.0} ") }
+}
+
 test "after a stall, the strokes that were missed are skipped" with Speaker = Ear { stall: 2.3 } {
   tab = open_song("C G Am", :beats)
   tab.press("p")
