@@ -146,6 +146,14 @@ pub fn Chart.has_lyrics(self) -> Bool {
 
 // A replay's own words go one to each line of chords, and the last line takes any that are left.
 pub fn Chart.lyrics_at(self, spot: Spot) -> List<Text> {
+  // No words come from another replay.
+  spec own = @sections[spot.section].own_words
+  claim if own.is_empty() {
+    result == @lines[spot.line].lyrics
+  } else {
+    every words in result { own.has(words) and not words.is_empty() }
+  }
+
   section = @sections[spot.section]
   if section.own_words.is_empty() { return @lines[spot.line].lyrics }
 

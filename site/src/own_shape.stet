@@ -1,12 +1,14 @@
 // Reads a shape that the player has typed, or says why it can't be pinned.
 import unicode
+import ./catalog { Catalog }
 import ./chords { Chord }
 import ./fingering { Frets }
 import ./notes { Pitch }
 import ./rules { fewest_strings }
 import ./search
 import ./setup { Setup, all_strings, last_fret, string_count }
-import ./shapes { Fret }
+import ./shapes { Fret, Shape }
+import ./song { Pins }
 
 pub data Refusal { sentence: Text }
 
@@ -15,6 +17,12 @@ type TypedFret = Int where 0 <= it <= 99
 
 // The tab to pin. The search that follows pins is the judge of it, so it isn't then set aside.
 pub fn pin_for(text: Str, chord: Chord, setup: Setup) -> Text {
+  claim if succeeds { read_frets(text) returns frets and result == tab_of(frets) }
+  claim if succeeds { search.is_found(result, chord, setup) }
+  claim if read_frets(text) returns frets and search.can_play(tab_of(frets), chord, setup) {
+    succeeds
+  }
+
   typed = read_frets(text)
   tab = tab_of(typed)
   if search.with_tab(tab, chord, setup).is_empty() {
@@ -29,6 +37,8 @@ fn tab_of(typed: [TypedFret?]) -> Text {
 }
 
 fn read_frets(text: Str) -> List<TypedFret?> {
+  claim if succeeds { result.size == string_count }
+
   var typed = List<TypedFret?>()
   for mark in marks_in(text) {
     if mark is "x" | "X" {
@@ -118,4 +128,70 @@ fn why_not_held(frets: Frets, setup: Setup) -> Text {
   }
 
   "Four fingers can’t hold all of those frets."
+}
+
+// The rest is the proof that a typed shape is played as it was typed.
+
+// Once it's pinned, each chord of that name has just those frets, and never others like them.
+pub proof fn is_played_as_typed(
+  text: Str,
+  names: [Text],
+  at: Int,
+  setup: Setup,
+  pins: Pins,
+  catalog: Catalog,
+) {
+  require 0 <= at < names.size
+  claim if chords.parse(names[at]) is some(chord)
+      and pin_for(text, chord, setup) returns tab
+      and pins.get(names[at]) == tab
+      and song.arrange(names, setup, pins, catalog) returns steps {
+    read_frets(text) returns typed
+      and steps[at].shape is some(shape)
+      and has_frets(shape, typed, setup)
+  }
+
+  if read_frets(text) returns typed
+      and song.arrange(names, setup, pins, catalog) returns steps
+      and steps[at].shape is some(shape)
+      and shape.tab(setup.capo) == tab_of(typed) {
+    no_other_frets_share_a_tab(shape, typed, setup)
+  }
+}
+
+spec fn has_frets(shape: Shape, typed: [TypedFret?], setup: Setup) -> Bool {
+  typed.size == string_count and every string in 0..string_count {
+    if typed[string] is some(fret) {
+      not shape.is_muted[string] and shape.fret(string, setup.capo) == setup.capo + fret
+    } else {
+      shape.is_muted[string]
+    }
+  }
+}
+
+proof fn no_other_frets_share_a_tab(shape: Shape, typed: [TypedFret?], setup: Setup) {
+  require typed.size == string_count and shape.tab(setup.capo) == tab_of(typed)
+  claim has_frets(shape, typed, setup)
+
+  spec held = all_strings.map(string => if shape.is_muted[string] {
+    "x"
+  } else {
+    "{shape.fret(string, setup.capo) - setup.capo}"
+  })
+
+  spec asked = typed.map(it => if it is some(fret) { "{fret}" } else { "x" })
+  splits_again(held)
+  splits_again(asked)
+  prove every string in 0..string_count { held[string] == asked[string] }
+}
+
+proof fn splits_again(marks: [Text]) {
+  require marks.size == 6 and every mark in marks { not mark.has(' ') }
+  claim every at in 0..6 { marks.join(" ").bytes.parts(' ').get(at) == marks[at].bytes }
+
+  parts_join(marks[0], ' ', marks[1])
+  parts_join(marks[..2].join(" "), ' ', marks[2])
+  parts_join(marks[..3].join(" "), ' ', marks[3])
+  parts_join(marks[..4].join(" "), ' ', marks[4])
+  parts_join(marks[..5].join(" "), ' ', marks[5])
 }

@@ -24,6 +24,10 @@ pub spec fn can_play(tab: Str, chord: Chord, setup: Setup) -> Bool {
     }
 }
 
+pub spec fn is_found(tab: Str, chord: Chord, setup: Setup) -> Bool {
+  not with_tab(tab, chord, setup).is_empty()
+}
+
 // The easiest shapes, with the easiest of all first.
 pub fn candidates(chord: Chord, setup: Setup) -> List<Candidate> {
   claim every candidate in result { rules.keeps_the_rules(candidate.shape, chord, setup) }
@@ -66,6 +70,18 @@ pub fn with_tab(tab: Str, chord: Chord, setup: Setup) -> List<Candidate> {
 
 // What Other shapes shows: the easiest, and before them the pinned one if it isn't among those.
 pub fn choices(chord: Chord, pin: Text?, setup: Setup) -> List<Candidate> {
+  spec usual = candidates(chord, setup)
+  claim every choice in result { rules.keeps_the_rules(choice.shape, chord, setup) }
+  claim if pin is some(tab)
+      and is_found(tab, chord, setup)
+      and not (any offered in usual { offered.shape.tab(setup.capo) == tab }) {
+    result.size > usual.size
+      and result[0].shape.tab(setup.capo) == tab
+      and result[result.size - usual.size..] == usual
+  } else {
+    result == usual
+  }
+
   easiest = candidates(chord, setup)
   tab = pin else return easiest
   if easiest.any(candidate => candidate.shape.tab(setup.capo) == tab) { return easiest }

@@ -65,11 +65,11 @@ spec fn sounds_its_shape(step: Step, setup: Setup) -> Bool {
   every string in 0..string_count { step.pitches[string] == step.shape?.pitch(string, setup) }
 }
 
-// A pin is followed whenever it can be played.
+// A pin is followed whenever it can be played, and so is one that was taken from Your own shape.
 spec fn keeps_its_pin(step: Step, setup: Setup, pins: Pins) -> Bool {
   if step.chord is some(chord)
       and pins.get(step.name) is some(tab)
-      and search.can_play(tab, chord, setup) {
+      and (search.can_play(tab, chord, setup) or search.is_found(tab, chord, setup)) {
     step.shape?.tab(setup.capo) == tab
   }
 }
