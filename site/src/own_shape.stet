@@ -185,13 +185,8 @@ proof fn no_other_frets_share_a_tab(shape: Shape, typed: [TypedFret?], setup: Se
   prove every string in 0..string_count { held[string] == asked[string] }
 }
 
+// Splitting a tab at its spaces gives back the marks that were joined.
 proof fn splits_again(marks: [Text]) {
   require marks.size == 6 and every mark in marks { not mark.has(' ') }
   claim every at in 0..6 { marks.join(" ").bytes.parts(' ').get(at) == marks[at].bytes }
-
-  parts_join(marks[0], ' ', marks[1])
-  parts_join(marks[..2].join(" "), ' ', marks[2])
-  parts_join(marks[..3].join(" "), ' ', marks[3])
-  parts_join(marks[..4].join(" "), ' ', marks[4])
-  parts_join(marks[..5].join(" "), ' ', marks[5])
 }

@@ -119,7 +119,7 @@ pub fn arrange(names: [Text], setup: Setup, pins: Pins, catalog: Catalog) -> Lis
   }
 
   steps = List.filled_by(names.size, at => step_for(names[at], way[at], setup, pins))
-  prove is_easiest(steps, way, names, setup, pins)
+  prove is_easiest(steps, way, names, setup, pins)  // This is the way that the last claim asks for.
   steps
 }
 
