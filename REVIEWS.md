@@ -66,3 +66,53 @@ Most of these are gaps that README.md names. I tried each one, and it could hurt
 - A song of 1,000 written chords, which opens in 3 s and takes 0.3 s for each letter of a chord.
 
 I didn't listen to the sound, and tried no other browser and no real phone.
+
+## 2027-01-08, of 1723abd
+
+The code is the same as in the review above, so its two bugs stand. I read the code, and drove the
+built page in Chromium where that review hadn't: hidden tabs, touch, other screen sizes, slow
+machines and the notes that are really synthesized. There's one more bug.
+
+### 1. Play stays silent if she goes to another tab during an opening rest
+
+- **Input.** Open the page afresh with `N.C. C G Am F`, where the rest is a bar to count herself in.
+  Click Play, and within a second go to another tab, as she might to read her words.
+- **Right answer.** The chords begin after one bar, and go round until she stops them, as README.md
+  says of Play. They do if she stays. `C G Am F`, with no rest, also plays every stroke from a
+  hidden tab.
+- **What it did.** It plucked nothing in the 25 seconds that I waited, about twice round the song or
+  more, while the button still said Stop. The sound began only when she came back to the tab.
+- It depends on timing, and was wholly silent in 10 of 14 tries: 6 of 7 in Beats at 120, 3 of 4 in
+  Folk at 90, and 1 of 3 in Folk at 120. The other tries lost their first strokes, and then played.
+- A long rest in mid-song did it too. With the tab hidden, `E`, sixteen `N.C.` and `G Em E7`, in
+  Beats at 120, played the E and then none of the last three chords. Four bars of rest did no harm.
+- README.md lets a stall cost the strokes that it missed, but here she loses the whole song, on an
+  idle machine.
+
+### For the owner to decide
+
+- **Slow sound output costs Play strokes.** README.md says that no test covers a sound card's delay.
+  I had Chromium use larger audio buffers, as a stand-in for such a device. Of 31 strokes, all came
+  with buffers of up to 60 ms, 24 to 26 came with 80 ms, and 12 came with 160 ms. Nothing says so.
+- **A second line of lyrics can be out of sight as she sings.** Put both lines of Lantern light's
+  verse under one line of chords. On an upright tablet, 768 or 820 pixels wide, the second is wholly
+  hidden unless she scrolls its box. At 390 pixels, its end is.
+- **A change that's set off by a space can play as a B chord, unmarked.** `Am7 b5 D7 b9` is four
+  bars, of Am7, B5, D7 and B9. In `C7 (b9, b13)`, `(b9,` is marked, but `b13)` plays B13.
+
+### What else I tried, and found right
+
+- 136 shapes with barres on, in 25 random setups that included all strings at E1 and at E5. The
+  pitch measured from each pluck's samples matched the fingers drawn on the neck, and was in the
+  chord. The fingers were within reach.
+- Taps and upstrokes by mouse and by touch, at six screen sizes from 320 to 2,560 pixels wide, with
+  the hand low and high on the neck. Faster drags were louder.
+- Play with the processor slowed four and six times, on songs of 4 and 200 chords. It lost no pluck.
+- Space after a click on each of 13 controls, and a double click on each of the 24 other shapes.
+- Typing in mid-text and by an input method, a tempo left without Enter, and 30 more odd lines.
+- A pin that's set aside by the capo or barres and then comes back, 60 earlier songs, Back after a
+  link, and blocked storage, which gets a notice.
+- 900 random clicks, keys and links, with Play going on and off, which raised no error.
+
+Chromium was headless, so I measured the sound and didn't hear it. I tried no other browser and no
+real phone.
