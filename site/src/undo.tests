@@ -2,6 +2,7 @@
 import codec
 import json
 import test_tabs { BrowserTab, css, open_tab }
+import ./setup { Setup }
 import ./song { Song }
 
 with test_tabs
@@ -73,4 +74,99 @@ test "Undo and Redo reach her edits since the song was opened, and none from bef
   choose(tab, "New song")
   tab.press("ctrl+z")
   expect tab.value("Chords") == ""
+}
+
+// What her last edits leave in the browser's history, for either of the song's two fields.
+type Edit = typed | emptied | pasted | undone | tempo
+
+fn make(change: Edit, tab: BrowserTab) {
+  tab.type("Chords", "Am F")
+  match change {
+    :typed => {}
+    :emptied => for key in ["ctrl+a", "backspace"] { tab.press(key) }
+    :pasted => tab.paste("Chords", " G7")
+    :undone => for key in ["home", "delete", "ctrl+z"] { tab.press(key) }
+    :tempo => {
+      tab.type("Tempo", "132")
+      for key in ["home", "delete", "2", "enter"] { tab.press(key) }
+    }
+  }
+}
+
+// A twin is another song with just the same text, so that nothing in the field changes.
+type Opening = example | new_song | link | twin
+
+fn open_by(opening: Opening, tab: BrowserTab) {
+  match opening {
+    :example => choose(tab, "Garage")
+    :new_song => choose(tab, "New song")
+    :link => tab.visit(link_to(Song { line: "D A" }))
+    :twin => tab.visit(link_to(Song { line: tab.value("Chords"), setup: Setup { capo: 2 } }))
+  }
+}
+
+fn shown_and_saved(tab: BrowserTab) -> List<Text> {
+  [tab.value("Chords"), tab.value("Tempo"), tab.stored(:local, "songbook") else ""]
+}
+
+test "whatever she did before, and however a song was opened, Undo stops at how it was then" {
+  set_time_limit(300s)
+  tab = open_in_chromium()
+  other = open_tab("/")
+  (opener, opening) = (each(tab, other), Opening.all[each(0..Opening.all.size)])
+  for change in Edit.all {
+    make(change, tab)
+    open_by(opening, opener)
+    opened = shown_and_saved(tab)
+    for key in ["ctrl+shift+z", "ctrl+z", "ctrl+z", "ctrl+shift+z"] {
+      tab.press_in(css("#guitar"), key)
+      expect (change, shown_and_saved(tab)) == (change, opened)
+    }
+
+    tab.press_in("Chords", "E")
+    edited = shown_and_saved(tab)
+    for _ in 0..3 { tab.press("ctrl+z") }
+    expect edited != opened and shown_and_saved(tab) == opened
+    for _ in 0..3 { tab.press("ctrl+shift+z") }
+    expect shown_and_saved(tab) == edited
+  }
+}
+
+test "Undo outlasts another tab's capo, but not its typing" {
+  tab = open_in_chromium()
+  other = open_tab("/")
+  write_song(tab, "Am F")
+  tab.press("backspace")
+  other.click("Raise the capo")
+  tab.press("ctrl+z")
+  expect tab.value("Chords") == "Am F"
+
+  for key in ["ctrl+a", "backspace"] { tab.press(key) }
+  other.type("Chords", "C G")
+  tab.press("ctrl+z")
+  expect tab.value("Chords") == "C G"
+}
+
+test "an Undo in a tab that hasn't yet heard of another song leaves that song alone" {
+  tab = open_in_chromium()
+  other = open_tab("/", browser: "other")
+  for writing in [tab, other] { write_song(writing, "Am F") }
+  tab.press("backspace")
+  choose(other, "Garage")
+  saved = other.stored(:local, "songbook")
+  tab.store(:local, "songbook", saved, is_heard: false)
+  tab.press("ctrl+z")
+  expect tab.stored(:local, "songbook") == saved and tab.value("Chords") == other.value("Chords")
+}
+
+test "the focus stays where it was when a link or another tab changes the song" {
+  tab = open_in_chromium()
+  other = open_tab("/")
+  tab.type("Chords", "C")
+  target = each("Chords", "Tempo", css("#guitar"))
+  tab.focus(target)
+  other.type("Chords", "D")
+  expect tab.value("Chords") == "D" and tab.is_focused(target)
+  tab.visit(link_to(Song { line: "E" }))
+  expect tab.value("Chords") == "E" and tab.is_focused(target)
 }
