@@ -1,3 +1,4 @@
+import page
 import widgets/toasts
 import ./caption { Caption }
 import ./cards { Cards }
@@ -19,6 +20,15 @@ with Speaker = WebSpeaker {}
 claim never uses Speaker.pluck except [strings.play]
 
 view Page() {
+  // A field that's replaced for another song hands the focus on to the new one.
+  task keep_focus {
+    restart on session.edition
+
+    for id in ["chords", "tempo"] {
+      if page.exists("#{id}:focus") { Window.focus(id) }
+    }
+  }
+
   <main class="dark" on.keydown={keys.press(event)}>
     <header class="row">
       <h1>"Strum " <em>"Any"</em> " Chord"</h1>
@@ -46,6 +56,7 @@ view ChordField() {
     <textarea
       id="chords"
       aria-label="Chords"
+      key={session.edition}
       value={session.song.line}
       on.input={session.set_line(value)}
       on.keydown.escape={Window.focus("guitar")}

@@ -8,9 +8,17 @@ import ./setup { Setup, all_strings }
 import ./song { Song, arrange }
 import ./songbook { Songbook }
 
-live book = storage.slot("songbook", Songbook {})
+live book = storage.slot("songbook", Songbook {}, on.outside_change: notice_rewrite())
 var cursor = 0
 var searched = Catalog()
+
+// The text as she last left it in this tab, and how often another tab has written over hers.
+var typed: Text? = none
+var rewrites = 0
+
+// The browser keeps a field's Undo steps for as long as the field lasts, whatever is put in it. So
+// each field that shows part of the song has this in its key.
+pub live edition = (@book.value.openings, @rewrites)
 
 pub live song = @book.value.current
 pub live earlier_songs = @book.value.earlier
@@ -36,10 +44,21 @@ pub live pitches = all_strings.map(string => @step?.pitches[string])
 pub fn set_line(line: Str) {
   player.stop()
   @searched = @searched.updated(chart.read(line).names(), @setup, @pins)
-  @book.change(it => it.current.line = line)
+  @typed = line
+
+  // The line mustn't go into a song that another tab has only just opened.
+  seen = @book.value.openings
+  @book.change(it => if it.openings == seen { it.current.line = line })
 
   // If the song has shrunk, the place mustn't jump ahead when it grows again.
   @cursor = @place
+}
+
+fn notice_rewrite() {
+  if @typed is some(typed) and typed != @text {
+    @typed = none
+    @rewrites += 1
+  }
 }
 
 pub fn go_to(at: Int) {

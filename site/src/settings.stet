@@ -81,12 +81,13 @@ view RhythmSettings() {
     <div class="group">
       <h3>"Tempo"</h3>
       <input
+        id="tempo"
         class="tempo"
         type="number"
         aria-label="Tempo"
         min="40"
         max="240"
-        key={@refusals}
+        key={(session.edition, @refusals)}
         value="{@now.tempo}"
         on.change={set_tempo(value)}
         on.keydown.enter={Window.focus("guitar")}

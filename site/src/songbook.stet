@@ -40,8 +40,13 @@ pub fn Example.song(self, hand: Setup = Setup {}) -> Song {
   Song { line: @line, setup: Setup { ..hand, tuning: @tuning.pitches, capo: 0 } }
 }
 
-// `earlier` has the latest first.
-pub data Songbook { current: Song = Example.walking.song(), earlier: List<Song> = [] }
+// `earlier` has the latest first. `openings` counts the songs that have been opened or started, by
+// which any tab can tell a new one from the last, even if their text is the same.
+pub data Songbook {
+  current: Song = Example.walking.song(),
+  earlier: List<Song> = [],
+  openings: Int = 0,
+}
 
 pub Songbook is Json
 
@@ -66,6 +71,9 @@ pub fn Songbook.open(edit self, song: Song) {
     if is_own_work(kept) { @has(kept) }
   }
 
+  claim @openings != old @openings
+
+  @openings += 1
   leaving = replace(edit @current, song)
   @earlier.retain(other => other != song and other != leaving)
   is_example = Example.all.any(example => example.song(hand: leaving.setup) == leaving)
@@ -78,6 +86,7 @@ pub fn Songbook.start_new(edit self) {
   claim @current.line == "" and @current.pins.size == 0
   claim @current.rhythm == Rhythm { tempo: 90, beats: 4, pattern: :folk }
   claim @current.setup == Setup { ..old @current.setup, capo: 0 }
+  claim @openings != old @openings
 
   // Starting a song never costs someone one that they wrote, and lists none that they didn't.
   claim if is_own_work(old @current) {

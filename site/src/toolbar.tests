@@ -199,6 +199,7 @@ test "New song keeps all of any song of her own, and carries over just the tunin
   expect json.try_decode<Songbook>(tab.stored(:local, "songbook") else "") == Songbook {
     current: Song { line: "D A", setup: Setup { ..left.setup, capo: 0 } },
     earlier: if is_her_own { [left] + older } else { older },
+    openings: 1,
   }
 }
 

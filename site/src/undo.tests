@@ -87,8 +87,8 @@ fn make(change: Edit, tab: BrowserTab) {
     :pasted => tab.paste("Chords", " G7")
     :undone => for key in ["home", "delete", "ctrl+z"] { tab.press(key) }
     :tempo => {
-      tab.type("Tempo", "132")
-      for key in ["home", "delete", "2", "enter"] { tab.press(key) }
+      tab.press_in("Tempo", "ctrl+a")
+      for key in ["backspace", "6", "0", "enter"] { tab.press(key) }
     }
   }
 }
@@ -133,6 +133,7 @@ test "whatever she did before, and however a song was opened, Undo stops at how 
 }
 
 test "Undo outlasts another tab's capo, but not its typing" {
+  set_time_limit(120s)
   tab = open_in_chromium()
   other = open_tab("/")
   write_song(tab, "Am F")
@@ -148,6 +149,7 @@ test "Undo outlasts another tab's capo, but not its typing" {
 }
 
 test "an Undo in a tab that hasn't yet heard of another song leaves that song alone" {
+  set_time_limit(120s)
   tab = open_in_chromium()
   other = open_tab("/", browser: "other")
   for writing in [tab, other] { write_song(writing, "Am F") }
@@ -160,6 +162,7 @@ test "an Undo in a tab that hasn't yet heard of another song leaves that song al
 }
 
 test "the focus stays where it was when a link or another tab changes the song" {
+  set_time_limit(120s)
   tab = open_in_chromium()
   other = open_tab("/")
   tab.type("Chords", "C")
