@@ -124,6 +124,14 @@ test "one that was already offered keeps its place among the 24" {
   expect easiest.size == 24 and offered(tab) == easiest and chosen(tab) == ["10 12 12 11 10 10"]
 }
 
+test "E7(9+) has the shape of E7(+9), and takes her x7678x" {
+  tab = open_song("E7(9+) E7(+9) Cm(7+) E7(9#) C7(5+, 9+)")
+  expect tab.is_visible("E7(9+): 0 2 0 1 0 3") and tab.is_visible("E7(+9): 0 2 0 1 0 3")
+  expect tab.texts(css(".chord.silent strong")) == ["Cm(7+)", "E7(9#)"]
+  pin_own(tab, "x7678x")
+  expect tab.is_visible("E7(9+): x 7 6 7 8 x") and downstroke(tab) == "E3 A♭3 D4 G4"
+}
+
 test "her frets are counted from the capo" {
   tab = open_song("F#7#9")
   for _ in 0..2 { tab.click("Raise the capo") }

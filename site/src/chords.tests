@@ -271,3 +271,17 @@ test "a sign in brackets on any number adds that one note, or else the name isn'
     expect notes_above(chord, 0).all((note, _) => note == added or plain.has(note))
   }
 }
+
+test "a sign after its number in brackets changes that number" {
+  expect spelled("E7(9+)") == "E G♯ (B) D F♯♯"
+  expect spelled("Cmaj7(11+)") == "C E (G) B F♯"
+  expect spelled("E7(9-)") == "E G♯ (B) D F"
+  expect spelled("Cm7(5-)") == "C E♭ G♭ B♭"
+  expect spelled("C7(5+,9+)") == "C E G♯ B♭ D♯"
+  expect spelled(each("Cm(7+)", "E7(9#)")) == "not a chord"
+}
+
+test "a sign that's outside brackets, or that follows no number or comes before one, stays put" {
+  expect spelled(each("C7+", "C7(+)", "C(7+5)", "C(+)7")) == "C E G♯ B♭"
+  expect spelled("C9+") == "C E G♯ B♭ D"
+}
