@@ -285,3 +285,40 @@ test "a sign that's outside brackets, or that follows no number or comes before 
   expect spelled(each("C7+", "C7(+)", "C(7+5)", "C(+)7")) == "C E G♯ B♭"
   expect spelled("C9+") == "C E G♯ B♭ D"
 }
+
+test "a change in brackets reads the same with its sign after its number as before it" {
+  (spellings, _) = kinds[each(0..kinds.size)]
+  stem = "C" + (spellings.split('|').list().last() else panic("a kind has a spelling"))
+  for (before, after) in [
+    ("(", ")"),
+    ("(", ")/E"),
+    ("(", ""),
+    ("(b9,", ")"),
+    ("(", ",13)"),
+    ("(", "#11)"),
+    ("(5+)(", ")"),
+    ("(", ")+"),
+    ("(add", ")"),
+    ("(maj", ")"),
+  ] {
+    for number in 0..=14 {
+      for sign in ["+", "-"] {
+        name = "{stem}{before}{number}{sign}{after}"
+        expect (name, parse(name)) == (name, parse("{stem}{before}{sign}{number}{after}"))
+      }
+    }
+  }
+}
+
+test "a sign after any number in brackets adds that one note, or else the name isn't read" {
+  (stem, plain) = each(("C", [0, 4, 7, 7]), ("Cm", [0, 3, 7, 7]), ("C7", [0, 4, 7, 10]))
+  (sign, sharps, known) = each(("-", -1, [5, 6, 9, 13]), ("+", 1, [4, 5, 9, 11]))
+  for degree in 1..=13 {
+    chord = parse("{stem}({degree}{sign})")
+    expect (degree, chord is not none) == (degree, known.has(degree))
+    found = notes_above(chord else continue, 0)
+    added = ([0, 2, 4, 5, 7, 9, 11][(degree - 1) % 7] + sharps).floor_mod(12)
+    expect found.has(added) and found.all((note, _) => note == added or plain.has(note))
+    expect plain.all(note => found.has(note) or (note == 7 and degree == 5))
+  }
+}
