@@ -68,12 +68,34 @@ spec fn can_be_spared(note: Note, root: Note) -> Bool {
 }
 
 fn read_suffix(after_root: Str) -> (Formula, Note?)? {
-  suffix = after_root.replace("6/9", "69")
+  suffix = with_signs_in_front(after_root).replace("6/9", "69")
   (quality, after_slash) = suffix.cut('/')
   formula = try read_formula(plainly_spelled(quality))
   bass_name = after_slash else return (formula, none)
   (bass, "") = try read_note(bass_name) else return none
   (formula, some(bass))
+}
+
+// In brackets, a + or - that follows a number, and isn't followed by one, goes in front of it. So
+// E7(9+) is read as E7(+9), while C(7+5) and C9+ are left alone.
+fn with_signs_in_front(suffix: Str) -> Text {
+  characters = suffix.chars.list()
+  var moved = "", number = "", is_in_brackets = false
+  for at, character in characters {
+    if character is '(' | ')' { is_in_brackets = character == '(' }
+    if character.is_digit() {
+      number.push_char(character)
+    } else if is_in_brackets
+        and character is '+' | '-'
+        and characters.get(at + 1) is not '0'..='9' {
+      moved.push_char(character)
+    } else {
+      moved.add(replace(edit number, ""))
+      moved.push_char(character)
+    }
+  }
+
+  moved + number
 }
 
 fn spell_out(root: Note, formula: Formula, bass: Note?) -> Chord {
