@@ -71,6 +71,6 @@ def browse(site, most_seconds=240):
             yield Browser(process, f"http://127.0.0.1:{server.server_port}/")
         finally:
             process.terminate()
-            process.wait()
+            process.communicate()
             deadline.cancel()
             server.shutdown()
