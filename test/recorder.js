@@ -11,6 +11,27 @@ function installRecorder({ rate, seconds, hasEcho }) {
   window.AudioContext = function () { return context; };
   if (!hasEcho) window.ConvolverNode = function () { return new GainNode(context, { gain: 0 }); };
 
+  // A browser may hold a hidden tab's timers and frames for as long as it likes. These never come.
+  const sleep = setTimeout.bind(window);
+  let isHidden = false;
+  for (const name of ["setTimeout", "setInterval", "requestAnimationFrame"]) {
+    const schedule = window[name].bind(window);
+    window[name] = (callback, delay) => schedule((...given) => isHidden || callback(...given), delay);
+  }
+
+  // A pluck that's started late begins at once, and one that's stopped by then is never heard.
+  const plucks = new Map(), { start, stop } = AudioBufferSourceNode.prototype;
+  Object.assign(AudioBufferSourceNode.prototype, {
+    start(due) {
+      plucks.set(this, { start: Math.max(due, context.currentTime), stop: Infinity });
+      start.call(this, due);
+    },
+    stop(due) {
+      plucks.get(this).stop = Math.max(due, context.currentTime);
+      stop.call(this, due);
+    },
+  });
+
   function run() {
     if (rendering) resume();
     else rendering = context.startRendering();
@@ -27,8 +48,14 @@ function installRecorder({ rate, seconds, hasEcho }) {
     async play(time) {
       for (const end = context.currentTime + time; context.currentTime < end; ) {
         await this.wait(0.008);
-        await new Promise(done => setTimeout(done, 10));
+        await new Promise(done => sleep(done, 10));
       }
+    },
+
+    hide() { isHidden = true; },
+
+    plucks() {
+      return [...plucks.values()].filter(pluck => pluck.start < pluck.stop).map(pluck => pluck.start);
     },
 
     async finish() {

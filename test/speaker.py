@@ -83,6 +83,11 @@ class Page:
     def stop(self):
         self.press("p", "KeyP")
 
+    def plucks(self):
+        """When each pluck begins, in milliseconds from the first."""
+        times = sorted(self.run("recorder.plucks()"))
+        return [round(1000 * (time - times[0])) for time in times]
+
     def finish(self):
         samples = self.run("recorder.finish()")
         browser.call("Target.disposeBrowserContext", **self.profile)
@@ -239,6 +244,23 @@ class Play(unittest.TestCase):
         page.press("4", "Digit4")
         page.stop()
         self.assertEqual(notes_in(page.finish(), 0.4), [C3, E3])
+
+    def test_a_hidden_tab_makes_every_pluck_that_a_visible_one_does_and_its_rests_are_silent(self):
+        for pattern, count in [("beats", 16), ("folk", 32), ("picked", 6)]:
+            heard = []
+            for is_hidden in [False, True]:
+                page = Page("| N.C. C N.C. G |", tempo=240, pattern=pattern)
+                page.play(0)
+                if is_hidden:
+                    page.run("recorder.hide()")
+                page.run("recorder.play(1.49)")
+                page.stop()
+                heard.append(page.plucks())
+                sound = page.finish()
+                self.assertEqual(peak(sound, 0, 0.3), 0)
+                self.assertLess(peak(sound, 0.65, 0.8), SILENCE)
+            self.assertEqual(len(heard[0]), count)
+            self.assertEqual(heard[1], heard[0])
 
 
 with chromium.browse(os.environ["SITE"]) as browser:
