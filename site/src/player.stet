@@ -4,7 +4,7 @@ import ./session
 import ./speaker { Speaker }
 import ./strings
 
-// Timers are unsteady, so each cue is taken this many seconds early, and its sound is planned for
+// A wait can end late, so each cue is taken this many seconds early, and its sound is planned for
 // the very moment. The hand thus reaches each chord just before it's heard, as a real one does.
 const lead = 0.05
 
@@ -52,8 +52,7 @@ action keep_time() {
       if Speaker.now() <= cue.time + grace { strings.play_cue(cue) }
     }
 
-    seconds = max(head.due - lead - Speaker.now(), 0.002)
-    await sleep(Duration.from_float_seconds(seconds) else panic("a cue is due within a beat"))
+    await speaker.wait_until(head.due - lead)
   }
 }
 
