@@ -1,4 +1,4 @@
-// speaker.py runs this before the page's own script. The page then plays into a recording, whose
+// recording.py runs this before the page's own script. The page then plays into a recording, whose
 // clock moves only when it's told to, so the results don't depend on how busy the machine is.
 function installRecorder({ rate, seconds, hasEcho }) {
   const context = new OfflineAudioContext(1, rate * seconds, rate);

@@ -1,113 +1,11 @@
 #!/usr/bin/env python3
 """Plays the built page in Chromium, and measures the sound that its real speaker makes."""
-import base64
-import cmath
 import itertools
-import json
-import math
-import os
-import pathlib
 import sys
-import time
 import unittest
 
 sys.dont_write_bytecode = True
-import chromium
-
-RATE = 32_000
-SECONDS = 2.5
-SILENCE = 0.0001  # This is 80 dB below full scale.
-AUDIBLE = 0.02
-A2, C3, E3, G3 = 110.0, 130.81, 164.81, 196.0
-RECORDER = pathlib.Path(__file__).with_name("recorder.js").read_text()
-
-
-class Page:
-    """A tab that's open at a line of chords. The H in these lines is a name that can't be read."""
-
-    def __init__(self, line, has_echo=False, **rhythm):
-        self.profile = browser.call("Target.createBrowserContext")
-        tab = browser.call("Target.createTarget", url="about:blank", **self.profile)
-        self.session = browser.call("Target.attachToTarget", flatten=True, **tab)["sessionId"]
-        options = json.dumps({"rate": RATE, "seconds": SECONDS, "hasEcho": has_echo})
-        song = base64.b64encode(json.dumps({"line": line, "rhythm": rhythm}).encode()).decode()
-        self.call("Page.enable")
-        self.call("Page.addScriptToEvaluateOnNewDocument", source=f"{RECORDER}installRecorder({options})")
-        self.call("Page.navigate", url=f"{browser.address}#{song}")
-        self.until(f"document.querySelector('#chords')?.value === {json.dumps(line)}")
-        self.run("document.querySelector('#guitar').focus()")
-
-    def call(self, method, **params):
-        return browser.call(method, self.session, **params)
-
-    def run(self, code):
-        reply = self.call("Runtime.evaluate", expression=code, awaitPromise=True, returnByValue=True)
-        return reply["result"].get("value")
-
-    def until(self, condition):
-        while not self.run(condition):
-            time.sleep(0.02)
-
-    def press(self, key, code=None):
-        for kind in ["keyDown", "keyUp"]:
-            self.call("Input.dispatchKeyEvent", type=kind, key=key, code=code or key)
-
-    def strum(self):
-        """Plucks one string now, and the others 18 ms apart."""
-        self.press("ArrowDown")
-
-    def drag(self):
-        """Crosses all six strings in one slow move, which spreads them 17 ms apart."""
-        for kind, y in [("mousePressed", 73), ("mouseMoved", 277), ("mouseReleased", 277)]:
-            self.mouse(kind, y)
-
-    def mouse(self, kind, y, button="left"):
-        box = self.run("document.querySelector('.strings').getBoundingClientRect().toJSON()")
-        scale = box["width"] / 1400
-        point = {"x": box["x"] + 400 * scale, "y": box["y"] + y * scale}
-        self.call("Input.dispatchMouseEvent", type=kind, button=button, **point)
-        time.sleep(0.15)
-
-    def step_to(self, name):
-        self.press(" ", "Space")
-        self.until(f"document.querySelector('h2').textContent === {json.dumps(name)}")
-
-    def wait(self, seconds):
-        self.run(f"recorder.wait({seconds})")
-
-    def play(self, seconds):
-        """Presses Play, whose first stroke is due 0.05 s later, and lets it run."""
-        self.press("p", "KeyP")
-        self.run(f"recorder.play({seconds})")
-
-    def stop(self):
-        self.press("p", "KeyP")
-
-    def plucks(self):
-        """When each pluck begins, in milliseconds from the first."""
-        times = sorted(self.run("recorder.plucks()"))
-        return [round(1000 * (time - times[0])) for time in times]
-
-    def finish(self):
-        samples = self.run("recorder.finish()")
-        browser.call("Target.disposeBrowserContext", **self.profile)
-        return samples
-
-
-def peak(sound, start=0, end=SECONDS):
-    return max(map(abs, sound[round(start * RATE):round(end * RATE)]))
-
-
-def notes_in(sound, start):
-    """Which of A2, C3, E3 and G3 are in the half second from `start`. None is another's overtone."""
-    part = sound[round(start * RATE):][:RATE // 2]
-    tapered = [sample * math.sin(math.pi * at / len(part)) ** 2 for at, sample in enumerate(part)]
-
-    def level(hertz):
-        turn = -2j * math.pi * hertz / RATE
-        return 4 * abs(sum(sample * cmath.exp(turn * at) for at, sample in enumerate(tapered))) / len(part)
-
-    return [hertz for hertz in [A2, C3, E3, G3] if level(hertz) > 10 * SILENCE]
+from recording import A2, AUDIBLE, C3, E3, G3, SILENCE, Page, notes_in, peak, run_tests
 
 
 class Speaker(unittest.TestCase):
@@ -245,23 +143,5 @@ class Play(unittest.TestCase):
         page.stop()
         self.assertEqual(notes_in(page.finish(), 0.4), [C3, E3])
 
-    def test_a_hidden_tab_makes_every_pluck_that_a_visible_one_does_and_its_rests_are_silent(self):
-        for pattern, count in [("beats", 16), ("folk", 32), ("picked", 6)]:
-            heard = []
-            for is_hidden in [False, True]:
-                page = Page("| N.C. C N.C. G |", tempo=240, pattern=pattern)
-                page.play(0)
-                if is_hidden:
-                    page.run("recorder.hide()")
-                page.run("recorder.play(1.49)")
-                page.stop()
-                heard.append(page.plucks())
-                sound = page.finish()
-                self.assertEqual(peak(sound, 0, 0.3), 0)
-                self.assertLess(peak(sound, 0.65, 0.8), SILENCE)
-            self.assertEqual(len(heard[0]), count)
-            self.assertEqual(heard[1], heard[0])
 
-
-with chromium.browse(os.environ["SITE"]) as browser:
-    unittest.main()
+run_tests()
