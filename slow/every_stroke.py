@@ -1,7 +1,7 @@
 #!/usr/bin/env python3
-"""Plays songs by Chromium's real clock, in a hidden tab, and checks each stroke's time and chord.
+"""Plays songs by Chromium's real clock, hidden or on slow output, and checks every stroke.
 
-Run it on a quiet machine, from the project's top, after `stet build`. It takes two minutes.
+Run it on a quiet machine, from the project's top, after `stet build`. It takes three minutes.
 """
 import base64
 import contextlib
@@ -16,10 +16,10 @@ import chromium
 
 # A pluck that's started late begins at once. Its chord is read once the page has drawn it.
 SPY = """
-  const plucks = [], start = AudioBufferSourceNode.prototype.start;
+  const plucks = [], { start, stop } = AudioBufferSourceNode.prototype;
   let context = null;
   AudioBufferSourceNode.prototype.start = function (due) {
-    const pluck = { time: Math.max(due, this.context.currentTime) };
+    const pluck = this.pluck = { time: Math.max(due, this.context.currentTime) };
     plucks.push(pluck);
     const { port1, port2 } = new MessageChannel();
     port1.onmessage = () => { pluck.chord = document.querySelector("h2").textContent; };
@@ -27,15 +27,20 @@ SPY = """
     start.call(this, due);
   };
 
+  AudioBufferSourceNode.prototype.stop = function (due) {
+    this.pluck.isDropped = Math.max(due, this.context.currentTime) <= this.pluck.time;
+    stop.call(this, due);
+  };
+
   window.AudioContext = class extends AudioContext {
-    constructor() { super(); context = this; }
+    constructor() { super({ latencyHint }); context = this; }
   };
 """
 
 
 class Tab:
-    def __init__(self, browser, line):
-        self.browser = browser
+    def __init__(self, browser, line, buffer):
+        self.browser, self.buffer = browser, buffer
         tab = browser.call("Target.createTarget", url="about:blank")
         self.session = browser.call("Target.attachToTarget", flatten=True, **tab)["sessionId"]
         song = json.dumps({"line": line, "rhythm": {"tempo": 120, "pattern": "beats"}})
@@ -43,7 +48,7 @@ class Tab:
         browser.call("Page.navigate", self.session, url=address)
         while not self.run(f"document.querySelector('#chords')?.value === {json.dumps(line)}"):
             time.sleep(0.02)
-        self.run(SPY)
+        self.run(f"const latencyHint = {json.dumps(buffer or 'interactive')}; {SPY}")
 
     def run(self, code):
         reply = self.browser.call(
@@ -59,16 +64,19 @@ class Tab:
         while not self.run("document.hidden"):
             time.sleep(0.02)
 
+    def plucks(self):
+        return self.run("plucks.filter(pluck => !pluck.isDropped)")
+
     def strokes(self):
-        plucks = self.run("plucks")
+        plucks = self.plucks()
         return plucks[:1] + [pluck for last, pluck in zip(plucks, plucks[1:]) if pluck["time"] - last["time"] > 0.1]
 
 
 @contextlib.contextmanager
-def playing(line):
+def playing(line, buffer=0):
     """Each song has a browser to itself, since one tab's sound keeps the others' timers running."""
     with chromium.browse("site/tmp/site") as browser:
-        tab = Tab(browser, line)
+        tab = Tab(browser, line, buffer)
         tab.began = tab.click("Play")
         yield tab
 
@@ -85,7 +93,7 @@ class EveryStroke(unittest.TestCase):
         start = strokes[0]["time"] - expected[0][0]
         heard = [(round(stroke["time"] - start, 2), stroke["chord"]) for stroke in strokes]
         self.assertEqual([stroke for stroke in heard if stroke[0] <= seconds], expected)
-        self.assertTrue(0 <= start - tab.began < 0.1, f"the first bar began at {start}")
+        self.assertTrue(0 <= start - tab.began < 0.1 + 2 * tab.buffer, f"the first bar began at {start}")
 
     def test_a_hidden_tab_plays_after_an_opening_rest(self):
         line = "N.C. C G Am F"
@@ -97,6 +105,22 @@ class EveryStroke(unittest.TestCase):
     def test_a_hidden_tab_plays_after_a_long_rest(self):
         line = f"E {'N.C. ' * 16}G Em E7"
         with playing(line) as tab:
+            tab.hide()
+            self.check(tab, line, 39.75)
+
+    def test_slow_output_has_every_stroke_and_none_after_stop(self):
+        line = "C G Am F"
+        for buffer in [0.08, 0.16]:
+            with playing(line, buffer) as tab:
+                self.assertAlmostEqual(tab.run("context.baseLatency"), buffer, delta=0.01)
+                self.check(tab, line, 15.25)
+                stopped = tab.click("Stop")
+                time.sleep(1)
+                self.assertLess(max(pluck["time"] for pluck in tab.plucks()), stopped)
+
+    def test_a_hidden_tab_on_slow_output_plays_after_a_long_rest(self):
+        line = f"E {'N.C. ' * 16}G Em E7"
+        with playing(line, 0.16) as tab:
             tab.hide()
             self.check(tab, line, 39.75)
 
