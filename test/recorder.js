@@ -1,6 +1,6 @@
 // recording.py runs this before the page's own script. The page then plays into a recording, whose
 // clock moves only when it's told to, so the results don't depend on how busy the machine is.
-function installRecorder({ rate, seconds, hasEcho }) {
+function installRecorder({ rate, seconds, hasEcho, buffer }) {
   const context = new OfflineAudioContext(1, rate * seconds, rate);
   const resume = context.resume.bind(context);
   let rendering = null;
@@ -9,6 +9,7 @@ function installRecorder({ rate, seconds, hasEcho }) {
   // As in a browser, nothing is heard unless the page resumes its context.
   context.resume = async () => { isAwake = true; };
   window.AudioContext = function () { return context; };
+  if (buffer) context.baseLatency = buffer;
   if (!hasEcho) window.ConvolverNode = function () { return new GainNode(context, { gain: 0 }); };
 
   // A browser may hold a hidden tab's timers and frames for as long as it likes. These never come.
@@ -44,11 +45,12 @@ function installRecorder({ rate, seconds, hasEcho }) {
       await paused;
     },
 
-    // Moves the clock in small steps, and never faster than the page's timers, so Play keeps up.
+    // Moves the clock a buffer at a time, as a device does, and slowly enough that Play keeps up.
     async play(time) {
+      const step = buffer ?? 0.008;
       for (const end = context.currentTime + time; context.currentTime < end; ) {
-        await this.wait(0.008);
-        await new Promise(done => sleep(done, 10));
+        await this.wait(step);
+        await new Promise(done => sleep(done, 1000 * step + 2));
       }
     },
 

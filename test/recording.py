@@ -23,11 +23,11 @@ browser = None
 class Page:
     """A tab that's open at a line of chords. The H in these lines is a name that can't be read."""
 
-    def __init__(self, line, has_echo=False, **rhythm):
+    def __init__(self, line, has_echo=False, buffer=None, **rhythm):
         self.profile = browser.call("Target.createBrowserContext")
         tab = browser.call("Target.createTarget", url="about:blank", **self.profile)
         self.session = browser.call("Target.attachToTarget", flatten=True, **tab)["sessionId"]
-        options = json.dumps({"rate": RATE, "seconds": SECONDS, "hasEcho": has_echo})
+        options = json.dumps({"rate": RATE, "seconds": SECONDS, "hasEcho": has_echo, "buffer": buffer})
         song = base64.b64encode(json.dumps({"line": line, "rhythm": rhythm}).encode()).decode()
         self.call("Page.enable")
         self.call("Page.addScriptToEvaluateOnNewDocument", source=f"{RECORDER}installRecorder({options})")
@@ -74,7 +74,7 @@ class Page:
         self.run(f"recorder.wait({seconds})")
 
     def play(self, seconds):
-        """Presses Play, whose first stroke is due 0.05 s later, and lets it run."""
+        """Presses Play, whose first stroke is due 0.05 s later on ordinary output, and lets it run."""
         self.press("p", "KeyP")
         self.run(f"recorder.play({seconds})")
 
@@ -88,8 +88,11 @@ class Page:
 
     def finish(self):
         samples = self.run("recorder.finish()")
-        browser.call("Target.disposeBrowserContext", **self.profile)
+        self.close()
         return samples
+
+    def close(self):
+        browser.call("Target.disposeBrowserContext", **self.profile)
 
 
 def peak(sound, start=0, end=SECONDS):

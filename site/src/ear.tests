@@ -6,14 +6,15 @@ import ./setup { StringIndex }
 import ./speaker { Speaker }
 
 // Just under a second into the test, its clock jumps by `stall` seconds, as if the page had stood
-// still.
-pub data Ear { stall: F64 = 0.0 }
+// still. If it has a `buffer`, the clock moves by that many seconds at a time, as a device's does.
+pub data Ear { stall: F64 = 0.0, buffer: F64 = 0.0 }
 
 pub Ear is Speaker {
   fn wake(self) {}
 
   fn now(self) -> F64 {
     time = F64(Clock.monotonic_micros()) / 1_000_000.0
+    if @buffer > 0.0 { return (time / @buffer).ceil() * @buffer }
     if time < 0.9 { time } else { time + @stall }
   }
 

@@ -267,6 +267,42 @@ test "after a stall, the strokes that were missed are skipped" with Speaker = Ea
   expect chord(tab) == "Am"
 }
 
+test "slow output has each stroke in time, with its own bar's chord"
+    with Speaker = Ear { buffer: each(0.08, 0.16) } {
+  set_time_limit(120s)
+  tab = open_song("C G Am F", :beats)
+  tab.press("p")
+  listen(15300ms)
+  bars = [c_down, g_down, "A2 E3 A3 C4 E4", "F3 A3 C4 F4"]
+  expect strokes() == List<Text>.filled_by(31, at => "{F64(at) / 2.0} {bars[at / 4 % 4]}")
+}
+
+test "on slow output, each stroke that's waiting is planned again from its own chord's new shape"
+    with Speaker = Ear { buffer: 0.16 } {
+  tab = open_song("| C / / G / / / / |")
+  tab.press("p")
+  while strokes().size < 3 { listen(20ms) }
+  expect strokes() == ["0 {c_down}", "0.5 {c_down}", "0.75 {g_down}"]
+  tab.press_in("Raise the capo", "enter")
+  expect strokes()[3..] == ["0.5 C3 G3 C4 E4 G4", "0.75 G2 D3 G3 B3 D4 G4"]
+  expect chord(tab) == "G" and Speaker.withdraw.calls.size == 1
+}
+
+test "on slow output the strings still shiver, though their next strokes are already planned"
+    with Speaker = Ear { buffer: 0.16 } {
+  set_time_limit(120s)
+  tab = open_song("| {"E ".repeat(16)}|")
+  tab.set_frame_rate(25)
+  tab.press("p")
+  var most = 0
+  for _ in 0..20 {
+    listen(40ms)
+    most = max(most, tab.count(css(".blur")))
+  }
+
+  expect most == 6
+}
+
 test "even in a crowded bar at 240, each strum is over within its step" {
   tab = open_song("| {"E G ".repeat(8)}|", :beats)
   tab.type("Tempo", "240")

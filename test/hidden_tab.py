@@ -1,5 +1,5 @@
 #!/usr/bin/env python3
-"""Checks that Play makes the same plucks, however the browser treats the built page."""
+"""Checks that Play makes the same plucks, whether or not its tab is hidden."""
 import sys
 import unittest
 
@@ -7,7 +7,7 @@ sys.dont_write_bytecode = True
 from recording import SILENCE, Page, peak, run_tests
 
 
-class Timing(unittest.TestCase):
+class HiddenTab(unittest.TestCase):
     def test_a_hidden_tab_makes_every_pluck_that_a_visible_one_does_and_its_rests_are_silent(self):
         for pattern, count in [("beats", 16), ("folk", 32), ("picked", 6)]:
             heard = []
