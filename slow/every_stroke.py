@@ -17,7 +17,7 @@ import chromium
 # A pluck that's started late begins at once. Its chord is read once the page has drawn it.
 SPY = """
   const plucks = [], { start, stop } = AudioBufferSourceNode.prototype;
-  let context = null;
+  let context = null, began = null;
   AudioBufferSourceNode.prototype.start = function (due) {
     const pluck = this.pluck = { time: Math.max(due, this.context.currentTime) };
     plucks.push(pluck);
@@ -34,6 +34,13 @@ SPY = """
 
   window.AudioContext = class extends AudioContext {
     constructor() { super({ latencyHint }); context = this; }
+
+    // Play begins by reading the clock.
+    get currentTime() {
+      const time = super.currentTime;
+      began ??= time;
+      return time;
+    }
   };
 """
 
@@ -77,7 +84,7 @@ def playing(line, buffer=0):
     """Each song has a browser to itself, since one tab's sound keeps the others' timers running."""
     with chromium.browse("site/tmp/site") as browser:
         tab = Tab(browser, line, buffer)
-        tab.began = tab.click("Play")
+        tab.click("Play")
         yield tab
 
 
@@ -93,7 +100,8 @@ class EveryStroke(unittest.TestCase):
         start = strokes[0]["time"] - expected[0][0]
         heard = [(round(stroke["time"] - start, 2), stroke["chord"]) for stroke in strokes]
         self.assertEqual([stroke for stroke in heard if stroke[0] <= seconds], expected)
-        self.assertTrue(0 <= start - tab.began < 0.1 + 2 * tab.buffer, f"the first bar began at {start}")
+        lead = 2 * tab.run("context.baseLatency") if tab.buffer else 0.05
+        self.assertAlmostEqual(start - tab.run("began"), lead)
 
     def test_a_hidden_tab_plays_after_an_opening_rest(self):
         line = "N.C. C G Am F"

@@ -45,12 +45,11 @@ function installRecorder({ rate, seconds, hasEcho, buffer }) {
       await paused;
     },
 
-    // Moves the clock a buffer at a time, as a device does, and slowly enough that Play keeps up.
+    // Moves the clock a buffer at a time, as a device does, and gives Play its turn after each.
     async play(time) {
-      const step = buffer ?? 0.008;
       for (const end = context.currentTime + time; context.currentTime < end; ) {
-        await this.wait(step);
-        await new Promise(done => sleep(done, 1000 * step + 2));
+        await this.wait(buffer ?? 0.008);
+        await new Promise(done => sleep(done, 10));
       }
     },
 

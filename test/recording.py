@@ -84,7 +84,7 @@ class Page:
     def plucks(self):
         """When each pluck begins, in milliseconds from the first."""
         times = sorted(self.run("recorder.plucks()"))
-        return [round(1000 * (time - times[0])) for time in times]
+        return [round(1000 * (time - times[0]), 3) for time in times]
 
     def finish(self):
         samples = self.run("recorder.finish()")

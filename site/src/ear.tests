@@ -18,9 +18,10 @@ pub Ear is Speaker {
     if time < 0.9 { time } else { time + @stall }
   }
 
+  fn buffer_seconds(self) -> F64 { @buffer }
   fn pluck(self, _pitch: Pitch, _strike: Strike, _due: F64?) {}
   fn damp(self, _string: StringIndex, _due: F64?) {}
-  fn withdraw(self) {}
+  fn withdraw(self, _due: F64?) {}
 }
 
 // The ear's clock catches up with the page's only at a frame, or at the end of a wait.

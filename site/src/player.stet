@@ -6,12 +6,13 @@ import ./strings
 
 // A wait can end late, so each cue is taken this many seconds early, and its sound is planned for
 // the very moment. The hand thus reaches each chord just before it's heard, as a real one does.
-const lead = 0.05
+pub const usual_lead = 0.05
 
 // A stroke that would be later than this is skipped.
 const grace = 0.01
 
-var latest: Cue? = none
+// The cues that have been taken but may not yet be due, in order.
+var taken = List<Cue>()
 
 pub var is_looping = false
 pub live is_playing = keep_time.running
@@ -25,45 +26,62 @@ pub fn toggle() {
 pub fn stop() {
   if not @is_playing { return }
   keep_time.stop()
-  Speaker.withdraw()
+  Speaker.withdraw(none)
 }
 
 // She has chosen a step, so Play goes on from the start of that.
 pub fn carry_on() {
   if not @is_playing { return }
-  Speaker.withdraw()
+  Speaker.withdraw(none)
   strings.damp_changed_strings()
   keep_time()
 }
+
+// On slow output a wait can end a whole buffer late, and the device may take another before the
+// stroke has been made.
+fn lead() -> F64 { max(usual_lead, 2.0 * Speaker.buffer_seconds()) }
 
 action keep_time() {
   restart if running
 
   Speaker.wake()
-  var head = playhead.start_at(session.chart, session.place, Speaker.now() + lead)
+  @taken = []
+  var head = playhead.start_at(session.chart, session.place, Speaker.now() + lead())
   loop {
     // This is read once, so that the page gets its turn even if the cues come too fast to play.
-    horizon = Speaker.now() + lead
+    horizon = Speaker.now() + lead()
+    @taken = waiting_cues()
     while head.due <= horizon {
       cue = head.advance(session.chart, session.rhythm, @is_looping)
-      @latest = cue
-      session.follow(cue.place)
-      strings.damp_changed_strings(due: cue.time)
-      if Speaker.now() <= cue.time + grace { strings.play_cue(cue) }
+      @taken.push(cue)
+      plan(cue)
     }
 
-    await speaker.wait_until(head.due - lead)
+    await speaker.wait_until(head.due - lead())
   }
 }
 
-// A new shape drops the old one's waiting plucks, so a stroke that hasn't begun is planned again.
+fn plan(cue: Cue) {
+  session.follow(cue.place)
+  strings.damp_changed_strings(due: cue.time)
+  if Speaker.now() <= cue.time + grace { strings.play_cue(cue) }
+}
+
+fn waiting_cues() -> List<Cue> {
+  now = Speaker.now()
+  @taken.filter(cue => now <= cue.time)
+}
+
+// A new shape drops the old one's waiting plucks, so each stroke that hasn't begun is planned
+// again.
 task follow_new_shapes {
   restart on session.setup, session.pins
 
-  if @is_playing and @latest is some(cue) and Speaker.now() < cue.time {
-    Speaker.withdraw()
-    strings.play_cue(cue)
-  }
+  if not @is_playing { return }
+  waiting = waiting_cues()
+  first = waiting.first() else return
+  Speaker.withdraw(first.time)
+  for cue in waiting { plan(cue) }
 }
 
 // Another tab can change these too.

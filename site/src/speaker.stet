@@ -13,14 +13,18 @@ pub port Speaker {
   // In seconds, by the clock that the sound follows.
   now() -> F64
 
+  // The device takes this much sound at a time, so that clock jumps by as much.
+  buffer_seconds() -> F64
+
   // Her own strikes count their delay from now. Play's are planned, and count it from `due`.
   pluck(pitch: Pitch, strike: Strike, due: F64?)
 
   // Stops a string now or when it's due, along with any pluck of it that's to come after that.
   damp(string: StringIndex, due: F64?)
 
-  // Drops the planned plucks that haven't begun, and lets their strings ring on.
-  withdraw()
+  // Drops the planned plucks that are to begin from now, or from `due`, and lets their strings ring
+  // on.
+  withdraw(due: F64?)
 }
 
 pub data WebSpeaker {}
@@ -28,9 +32,10 @@ pub data WebSpeaker {}
 pub WebSpeaker is Speaker {
   fn wake(self) { wake_output() }
   fn now(self) -> F64 { current_time() }
+  fn buffer_seconds(self) -> F64 { output_buffer() }
   fn pluck(self, pitch: Pitch, strike: Strike, due: F64?) { start_voice(pitch, strike, due) }
   fn damp(self, string: StringIndex, due: F64?) { stop_voice(string, due) }
-  fn withdraw(self) { drop_planned() }
+  fn withdraw(self, due: F64?) { drop_planned(due) }
 }
 
 data Output { context: AudioContext, body: AudioNode }
@@ -57,6 +62,12 @@ fn wake_output() {
 fn current_time() -> F64 {
   output = @opened else return F64(Clock.monotonic_micros()) / 1_000_000.0
   output.context.current_time
+}
+
+// A browser that doesn't say is taken to have ordinary output.
+fn output_buffer() -> F64 {
+  output = @opened else return 0.0
+  if output.context.supports("baseLatency") { output.context.base_latency } else { 0.0 }
 }
 
 // Waits for the speaker's clock, and may end a moment early or late. A browser holds back the
@@ -138,15 +149,17 @@ fn stop_voice(string: StringIndex, due: F64?) {
   if voice.plucks.last() is some(latest) { fade_out(voice.damper, latest.source, time) }
 }
 
-fn drop_planned() {
+fn drop_planned(due: F64?) {
   now = current_time()
-  for pluck in replace(edit @planned, []) {
-    if pluck.start >= now { pluck.cancel() }
+  time = max(due else now, now)
+  for pluck in @planned {
+    if pluck.start >= time { pluck.cancel() }
   }
 
+  @planned.retain(pluck => pluck.start < time)
   for edit sounding in @voices {
     if edit sounding is some(voice) {
-      voice.plucks.retain(pluck => not pluck.is_planned or pluck.start < now)
+      voice.plucks.retain(pluck => not pluck.is_planned or pluck.start < time)
       voice.hand_over(now)
     }
   }

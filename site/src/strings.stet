@@ -2,6 +2,7 @@
 import browser
 import ./neck
 import ./pick { Pick, Strike }
+import ./player
 import ./playhead { Cue }
 import ./session
 import ./setup { StringIndex, all_strings, string_count }
@@ -43,7 +44,11 @@ fn pluck(step: Step, strike: Strike, due: F64?) {
 
   pitch = step.pitches[strike.string] else return
   Speaker.pluck(pitch, strike, due)
-  wait = strike.delay + if due is some(time) { time - Speaker.now() } else { 0.0 }
+
+  // The shiver keeps up with the hand. On slow output it would otherwise never be seen, since the
+  // string's next pluck is planned before this one is due.
+  ahead = if due is some(time) { min(time - Speaker.now(), player.usual_lead) } else { 0.0 }
+  wait = strike.delay + ahead
   @rings[strike.string] = Ring { pitch, force: strike.attack.force, age: -wait }
   @has_played = true
 }
