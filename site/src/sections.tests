@@ -129,3 +129,48 @@ test "four lines of lyrics under one line of chords all show, on a laptop or a p
     expect frame.y <= box.y and box.y + box.height <= frame.y + frame.height
   }
 }
+
+const two_lines = """
+  [Verse]
+  G Em C D
+  > I left a lantern on the landing, and the kettle on the flame
+  > And every boat that's passing, I keep calling it your name
+  Am D
+  > Come home
+  C G
+  """
+
+fn open_by_link(line: Str) -> BrowserTab {
+  open_tab("/#{codec.base64(json.encode(Song { line }))}")
+}
+
+// Both lines are whole, in rows that are at least 20 pixels tall, and nothing else is there.
+fn expect_two_lines_in_sight(tab: BrowserTab, width: Int) {
+  frame = tab.bounding_box(css(".lyrics"))
+  lines = tab.bounding_boxes(css(".lyrics p"))
+  expect lines.size == 2 and not lines[0].overlaps(lines[1])
+  expect 0.0 <= frame.x and frame.x + frame.width <= F64(width)
+  expect not tab.overflows_horizontally(css(".lyrics"))
+  for box in lines {
+    is_whole = frame.y <= box.y and box.y + box.height <= frame.y + frame.height + 0.1
+    expect (width, is_whole) == (width, true) and box.height >= 20.0
+  }
+
+  for other in tab.bounding_boxes(css(".field, .chart, .transport, .place, .stage")) {
+    expect not frame.overlaps(other)
+  }
+}
+
+test "two lines of words are in sight on a phone, a tablet or a laptop, and the strings stay put" {
+  set_time_limit(120s)
+  tab = open_by_link(two_lines)
+  for width in [320, 390, 701, 768, 820, 1024, 1366] {
+    tab.resize(width, 900)
+    expect_two_lines_in_sight(tab, width)
+    strings = tab.bounding_box(css(".strings"))
+    for _ in 0..8 {
+      tab.press("space")
+      expect tab.bounding_box(css(".strings")) == strings
+    }
+  }
+}
