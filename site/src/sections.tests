@@ -174,3 +174,17 @@ test "two lines of words are in sight on a phone, a tablet or a laptop, and the 
     }
   }
 }
+
+test "they're in sight at any width from 320, whatever is said beside them" {
+  set_time_limit(300s)
+  heading = each("", "[The verse that comes before the last chorus but one] x2")
+  tab = open_by_link(two_lines.replace("[Verse]", heading).replace("Em C D", "F#m7b5/C C D x2"))
+
+  // The words have the least room just after the layout changes, which is at a round width.
+  for width in List<Int>.filled_by(40, at => 320 + 20 * at) + [1200, 1280, 1920, 2560] {
+    for tried in [width, width + 1] {
+      tab.resize(tried, 900)
+      expect_two_lines_in_sight(tab, tried)
+    }
+  }
+}
