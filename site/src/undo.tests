@@ -173,3 +173,16 @@ test "the focus stays where it was when a link or another tab changes the song" 
   tab.visit(link_to(Song { line: "E" }))
   expect tab.value("Chords") == "E" and tab.is_focused(target)
 }
+
+test "when nothing can be saved, a song that she opens still starts Undo afresh, and takes her edits" {
+  set_time_limit(120s)
+  tab = open_in_chromium()
+  write_song(tab, "Am F")
+  tab.set_storage_full(true)
+  for key in ["ctrl+a", "backspace"] { tab.press(key) }
+  choose(tab, "Garage")
+  tab.press("ctrl+z")
+  expect tab.value("Chords") == "D5 F5 G5 D5 Bb5 C5"
+  tab.type("Chords", "E A")
+  expect tab.texts(css(".chord strong")) == ["E", "A"]
+}
