@@ -1,12 +1,12 @@
-import codec
 import test_tabs { BrowserTab, css, open_blank_tab, open_tab }
-import ./ear { Ear, heard, open_song }
+import ./browsing { copy_link, link_holding, open_by_typing, save_songbook, saved_songbook }
+import ./ear { Ear, heard }
 import ./speaker { Speaker }
 
 with test_tabs, Speaker = Ear {}
 
 test "a pinned shape is played, used for each of its chords, and followed by their neighbors" {
-  tab = open_song("Am Dm Am")
+  tab = open_by_typing("Am Dm Am")
   tab.click("Other shapes")
   expect tab.texts(css(".choice[aria-pressed=true]")) == ["x 0 2 2 1 0"]
   tab.click("5 7 7 5 5 5")
@@ -20,7 +20,7 @@ test "a pinned shape is played, used for each of its chords, and followed by the
 }
 
 test "a pin is set aside while it would break a rule" {
-  tab = open_song("Am")
+  tab = open_by_typing("Am")
   tab.click("Other shapes")
   tab.click("5 7 7 5 5 5")
   tab.click("Barres")
@@ -30,7 +30,7 @@ test "a pin is set aside while it would break a rule" {
 }
 
 test "a pin stays when a setting lets in easier shapes" {
-  tab = open_song("Cm7")
+  tab = open_by_typing("Cm7")
   for label in ["Barres", "Other shapes", "x 3 1 3 x 3", "Barres"] { tab.click(label) }
   expect tab.is_visible("Cm7: x 3 1 3 x 3") and tab.count(css(".pinned")) == 1
 }
@@ -40,11 +40,11 @@ fn offered(tab: BrowserTab) -> List<Text> { tab.texts(css(".choice small")) }
 fn chosen(tab: BrowserTab) -> List<Text> { tab.texts(css(".choice[aria-pressed=true] small")) }
 
 test "a pin that isn't among the 24 comes first, but not while it's set aside" {
-  tab = open_song("E7#9")
+  tab = open_by_typing("E7#9")
   tab.click("Other shapes")
   easiest = offered(tab)
   song = `{"line":"E7#9","pins":{"E7#9":"x 7 6 7 8 x"}}`
-  tab.visit("/#{codec.base64(song)}")
+  tab.visit(link_holding(song))
   expect easiest.size == 24 and offered(tab) == ["x 7 6 7 8 x"] + easiest
   expect chosen(tab) == ["x 7 6 7 8 x"]
   for label in ["Close", "Raise the capo", "Other shapes"] { tab.click(label) }
@@ -52,7 +52,7 @@ test "a pin that isn't among the 24 comes first, but not while it's set aside" {
 }
 
 test "the shapes don't come back by themselves, after another tab has emptied the line" {
-  tab = open_song("Am")
+  tab = open_by_typing("Am")
   other = open_tab("/")
   tab.click("Other shapes")
   other.type("Chords", "")
@@ -61,15 +61,15 @@ test "the shapes don't come back by themselves, after another tab has emptied th
 }
 
 test "the shapes stay open just as long as their chord does" {
-  tab = open_song("Am")
+  tab = open_by_typing("Am")
   tab.click("Other shapes")
   (line, by_link) = (each("", "H", "G", "C13b9#9#11", "Am G"), each(true, false))
   for shown in [line, "Am"] {
     song = "\{\"line\":\"{shown}\"}"
     if by_link {
-      tab.visit("/#{codec.base64(song)}")
+      tab.visit(link_holding(song))
     } else {
-      tab.store(:local, "songbook", "\{\"current\":{song}}")
+      save_songbook(tab, "\{\"current\":{song}}")
     }
 
     expect tab.texts(css("dialog h2")).join("") == if line == "Am G" { "Shapes for Am" } else { "" }
@@ -91,7 +91,7 @@ fn downstroke(tab: BrowserTab) -> Text {
 
 test "a shape that she types is pinned, played, offered first, kept, shared and unpinned" {
   set_time_limit(120s)
-  tab = open_song("E7#9 A7 E7#9")
+  tab = open_by_typing("E7#9 A7 E7#9")
   tab.click("Other shapes")
   easiest = offered(tab)
   for key in ["x", "7", "6", "7", "8", "x", "enter"] { tab.press(key) }
@@ -99,9 +99,7 @@ test "a shape that she types is pinned, played, offered first, kept, shared and 
   expect downstroke(tab) == "E3 A♭3 D4 G4"
 
   tab.reload()
-  tab.click("Copy link")
-  (_, fragment) = (tab.copied() else "").cut('#')
-  for showing in [tab, open_tab("/#{fragment else ""}", browser: "friend")] {
+  for showing in [tab, open_tab(copy_link(tab), browser: "friend")] {
     expect showing.count("E7#9: x 7 6 7 8 x") == 2 and showing.count(css(".pinned")) == 2
     showing.click("Other shapes")
     expect offered(showing) == ["x 7 6 7 8 x"] + easiest and chosen(showing) == ["x 7 6 7 8 x"]
@@ -114,7 +112,7 @@ test "a shape that she types is pinned, played, offered first, kept, shared and 
 }
 
 test "one that was already offered keeps its place among the 24" {
-  tab = open_song("D")
+  tab = open_by_typing("D")
   tab.click("Other shapes")
   easiest = offered(tab)
   tab.type("Your own shape", "10 12 12 11 10 10")
@@ -125,7 +123,7 @@ test "one that was already offered keeps its place among the 24" {
 }
 
 test "E7(9+) has the shape of E7(+9), and takes her x7678x" {
-  tab = open_song("E7(9+) E7(+9) Cm(7+) E7(9#) C7(5+, 9+)")
+  tab = open_by_typing("E7(9+) E7(+9) Cm(7+) E7(9#) C7(5+, 9+)")
   expect tab.is_visible("E7(9+): 0 2 0 1 0 3") and tab.is_visible("E7(+9): 0 2 0 1 0 3")
   expect tab.texts(css(".chord.silent strong")) == ["Cm(7+)", "E7(9#)"]
   pin_own(tab, "x7678x")
@@ -133,14 +131,14 @@ test "E7(9+) has the shape of E7(+9), and takes her x7678x" {
 }
 
 test "her frets are counted from the capo" {
-  tab = open_song("F#7#9")
+  tab = open_by_typing("F#7#9")
   for _ in 0..2 { tab.click("Raise the capo") }
   pin_own(tab, " X 7 6 7 8 X ")
   expect tab.is_visible("F#7#9: x 7 6 7 8 x") and downstroke(tab) == "F♯3 B♭3 E4 A4"
 }
 
 test "they're played in her tuning" {
-  tab = open_song("G")
+  tab = open_by_typing("G")
   for label in ["Tuning: Standard", "DADGAD"] { tab.click(label) }
   pin_own(tab, "5554xx")
   expect downstroke(tab) == "G2 D3 G3 B3"
@@ -148,10 +146,10 @@ test "they're played in her tuning" {
 
 test "what isn't six frets, or breaks a rule, changes nothing and gets a sentence" {
   set_time_limit(120s)
-  tab = open_song("E7#9")
+  tab = open_by_typing("E7#9")
   pin_own(tab, "x7678x")
   tab.click("Other shapes")
-  (saved, before) = (tab.stored(:local, "songbook"), heard())
+  (saved, before) = (saved_songbook(tab), heard())
   for (text, beginning) in [
     ("", "Type six frets"),
     ("x7678", "That’s only 5 frets"),
@@ -166,7 +164,7 @@ test "what isn't six frets, or breaks a rule, changes nothing and gets a sentenc
     tab.press("enter")
     expect tab.texts(css("dialog [role=alert]"))[0].starts_with(beginning)
     expect tab.value("Your own shape") == text and chosen(tab) == ["x 7 6 7 8 x"]
-    expect tab.stored(:local, "songbook") == saved and heard() == before
+    expect saved_songbook(tab) == saved and heard() == before
   }
 
   tab.type("Your own shape", "07678x")
@@ -175,7 +173,7 @@ test "what isn't six frets, or breaks a rule, changes nothing and gets a sentenc
 }
 
 test "keys in the field don't pluck, step or start Play" {
-  tab = open_song("C G")
+  tab = open_by_typing("C G")
   tab.click("Other shapes")
   for key in ["1", "space", "6", "p", "?", "down", "up", "left", "right", "home"] {
     tab.press_in("Your own shape", key)
@@ -203,7 +201,7 @@ test "on a phone the field fits, and waits for a tap" {
 }
 
 test "on a laptop, Unpin is in sight below 25 shapes" {
-  tab = open_song("E7#9")
+  tab = open_by_typing("E7#9")
   tab.resize(1280, 620)
   pin_own(tab, "x7678x")
   tab.click("Other shapes")

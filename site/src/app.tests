@@ -1,6 +1,6 @@
 import json
 import test_tabs { BrowserTab, css, open_tab, wait }
-import ./ear { open_song }
+import ./browsing { open_by_typing, save_songbook }
 import ./samples { harbor }
 import ./song { Song }
 import ./songbook { Songbook }
@@ -181,7 +181,7 @@ test "Enter starts another line, and Escape goes to the guitar" {
 }
 
 test "Space follows Harbor's playing order, and each chord keeps its written shape" {
-  tab = open_song("Am F C G F G")
+  tab = open_by_typing("Am F C G F G")
   plain = cards(tab)
   tab.type("Chords", harbor)
   tab.press("escape")
@@ -195,7 +195,7 @@ test "Space follows Harbor's playing order, and each chord keeps its written sha
 }
 
 test "a rest is silent, but only mistakes are marked" {
-  tab = open_song("C N.C. Xyz G")
+  tab = open_by_typing("C N.C. Xyz G")
   expect tab.texts(css(".chord.silent")) == ["Xyz Unknown chord"]
   tab.click("N.C.: Rest")
   expect caption(tab) == "N.C. A rest, with no chord." and tab.count(css("h2.silent")) == 0
@@ -225,7 +225,7 @@ test "however long the song, the guitar, the lyrics and Play fit a laptop's scre
   verse = "[A verse with a long name]\nAm F | C G x2\n{"> {"la ".repeat(30)}\n".repeat(5)}"
   tab = open_tab("/")
   tab.resize(width, height)
-  tab.store(:local, "songbook", json.encode(Songbook { current: Song { line: verse.repeat(40) } }))
+  save_songbook(tab, json.encode(Songbook { current: Song { line: verse.repeat(40) } }))
   tab.press("left")
   wait(2s)
   expect not tab.overflows_horizontally(css("html"))

@@ -1,5 +1,5 @@
 // A stand-in for the speaker, by which page tests hear what's played.
-import test_tabs { BrowserTab, open_tab, wait }
+import test_tabs { wait }
 import ./notes { Pitch }
 import ./pick { Strike }
 import ./setup { StringIndex }
@@ -39,10 +39,3 @@ pub fn heard() -> Text {
 pub fn strikes() -> List<Strike> { Speaker.pluck.calls.map(call => call.args.strike) }
 
 pub fn damped() -> List<Int> { Speaker.damp.calls.map(call => Int(call.args.string)) }
-
-pub fn open_song(line: Str) -> BrowserTab {
-  tab = open_tab("/")
-  tab.type("Chords", line)
-  tab.press("escape")
-  tab
-}

@@ -1,6 +1,5 @@
-import codec
-import json
 import test_tabs { BrowserTab, css, open_tab }
+import ./browsing { choose_by_keys, link_to, open_by_link, save_songbook }
 import ./ear { Ear, heard, listen, strikes }
 import ./notes
 import ./rhythm { Pattern, Rhythm }
@@ -10,10 +9,9 @@ import ./speaker { Speaker }
 
 with test_tabs, Speaker = Ear {}
 
-// Opens it at 120. The strings' shiver is slow to simulate, so there are few frames.
-fn open_song(line: Str, pattern: Pattern = :folk) -> BrowserTab {
-  song = Song { line, rhythm: Rhythm { tempo: 120, pattern } }
-  tab = open_tab("/#{codec.base64(json.encode(song))}")
+// The strings' shiver is slow to simulate, so there are few frames.
+fn open_at_120(line: Str, pattern: Pattern = :folk) -> BrowserTab {
+  tab = open_by_link(Song { line, rhythm: Rhythm { tempo: 120, pattern } })
   tab.set_frame_rate(1)
   tab
 }
@@ -43,7 +41,7 @@ const g_up = "G4 B3 G3 D3 B2 G2"
 fn chord(tab: BrowserTab) -> Text { tab.texts(css("h2")).join("") }
 
 test "Play strums Folk in time, and the guitar follows" {
-  tab = open_song("| C G |")
+  tab = open_at_120("| C G |")
   tab.click("Play")
   listen(1.9s)
   expect strokes() == [
@@ -61,7 +59,7 @@ test "Play strums Folk in time, and the guitar follows" {
 }
 
 test "P starts from the current step, and stops there with the strings ringing" {
-  tab = open_song("| C G |")
+  tab = open_at_120("| C G |")
   for key in ["space", "p"] { tab.press(key) }
   listen(1.1s)
   tab.press("p")
@@ -73,7 +71,7 @@ test "P starts from the current step, and stops there with the strings ringing" 
 }
 
 test "P is only a letter while she's typing, and nothing plays a song with no steps" {
-  tab = open_song("C")
+  tab = open_at_120("C")
   tab.press_in("Chords", "p")
   expect tab.is_visible("Play")
   tab.type("Chords", "[Bridge]")
@@ -84,7 +82,7 @@ test "P is only a letter while she's typing, and nothing plays a song with no st
 test "Picked goes round the sounding strings" {
   (line, expected) =
     each(("| C D |", "C3 E3 G3 C4 D3 A3 D4 F♯4 C3"), ("C", "C3 E3 G3 C4 E4 C3 E3 G3 C3"))
-  tab = open_song(line, :picked)
+  tab = open_at_120(line, :picked)
   tab.press("p")
   listen(2.1s)
   names = expected.words().list()
@@ -92,7 +90,7 @@ test "Picked goes round the sounding strings" {
 }
 
 test "a rest and an unknown name take their time in silence" {
-  tab = open_song("C N.C. Xyz G", :beats)
+  tab = open_at_120("C N.C. Xyz G", :beats)
   tab.press("p")
   listen(6.1s)
   expect strokes() == ["0 {c_down}", "0.5 {c_down}", "1 {c_down}", "1.5 {c_down}", "6 {g_down}"]
@@ -101,7 +99,7 @@ test "a rest and an unknown name take their time in silence" {
 
 test "Play visits Harbor's steps as Space does, and is back at 28" {
   set_time_limit(120s)
-  tab = open_song(harbor, :beats)
+  tab = open_at_120(harbor, :beats)
   var by_space = List<Text>(), by_play = List<Text>()
   for _ in 0..=20 {
     by_space.push(tab.texts(css("h2, .prompt")).join(" "))
@@ -120,7 +118,7 @@ test "Play visits Harbor's steps as Space does, and is back at 28" {
 }
 
 test "a step, a card or a section carries on from its start at once" {
-  tab = open_song("[One]\nC\n[Two]\n| C G |")
+  tab = open_at_120("[One]\nC\n[Two]\n| C G |")
   tab.press("p")
   listen(600ms)
   how = each("key", "card", "section", "same card")
@@ -142,7 +140,7 @@ test "a step, a card or a section carries on from its start at once" {
 }
 
 test "the tempo and pattern change as it plays, and her own strums sound" {
-  tab = open_song("C G", :beats)
+  tab = open_at_120("C G", :beats)
   tab.press("p")
   listen(300ms)
   tab.type("Tempo", "60")
@@ -157,7 +155,7 @@ test "the tempo and pattern change as it plays, and her own strums sound" {
 
 test "changing the text or the beats stops it, and so does opening or starting a song" {
   set_time_limit(120s)
-  tab = open_song("C G")
+  tab = open_at_120("C G")
   tab.press("p")
   listen(600ms)
   tab.press_in("4 beats", "enter")
@@ -166,11 +164,10 @@ test "changing the text or the beats stops it, and so does opening or starting a
   match each("letter", "beats", "Campfire", "New song", "link", "tab's text", "tab's beats") {
     "letter" => tab.press_in("Chords", "m")
     "beats" => tab.press_in("3 beats", "enter")
-    "link" => tab.visit("/#{codec.base64(json.encode(same))}")
-    "tab's text" => tab.store(:local, "songbook", `{"current":{"line":""}}`)
-    "tab's beats" =>
-      tab.store(:local, "songbook", `{"current":{"line":"C G","rhythm":{"beats":3}}}`)
-    item => for label in ["Songs", item] { tab.press_in(label, "enter") }
+    "link" => tab.visit(link_to(same))
+    "tab's text" => save_songbook(tab, `{"current":{"line":""}}`)
+    "tab's beats" => save_songbook(tab, `{"current":{"line":"C G","rhythm":{"beats":3}}}`)
+    item => choose_by_keys(tab, item)
   }
 
   listen(3s)
@@ -178,7 +175,7 @@ test "changing the text or the beats stops it, and so does opening or starting a
 }
 
 test "neither a reload nor a link starts it playing" {
-  tab = open_song("C G")
+  tab = open_at_120("C G")
   listen(1s)
   expect heard() == ""
   tab.press("p")
@@ -189,7 +186,7 @@ test "neither a reload nor a link starts it playing" {
 
 test "a looped chorus takes a capo in its stride, keeps time, and stops at a letter" {
   set_time_limit(300s)
-  tab = open_song(harbor)
+  tab = open_at_120(harbor)
   for label in ["Chorus ×2", "Loop section", "Play"] { tab.press_in(label, "enter") }
   listen(1140ms)
   tab.press_in("Raise the capo", "enter")
@@ -212,7 +209,7 @@ test "a looped chorus takes a capo in its stride, keeps time, and stops at a let
 }
 
 test "a loop takes the section that she steps into, and ends when she turns it off" {
-  tab = open_song("[A]\nC\n[B]\nG\n[C]\nD", :picked)
+  tab = open_at_120("[A]\nC\n[B]\nG\n[C]\nD", :picked)
   for label in ["Loop section", "Play"] { tab.press_in(label, "enter") }
   tab.press("space")
   listen(3900ms)
@@ -223,7 +220,7 @@ test "a loop takes the section that she steps into, and ends when she turns it o
 }
 
 test "a stroke that's already planned is planned again from a new shape" {
-  tab = open_song("G", :beats)
+  tab = open_at_120("G", :beats)
   tab.press("p")
   listen(520ms)
   tab.press_in("Raise the capo", "enter")
@@ -232,7 +229,7 @@ test "a stroke that's already planned is planned again from a new shape" {
 }
 
 test "she can pin a chord that Play has gone on from, and it adds no stroke" {
-  tab = open_song("| Am G |", :beats)
+  tab = open_at_120("| Am G |", :beats)
   for label in ["Play", "Other shapes"] { tab.press_in(label, "enter") }
   listen(1200ms)
   expect tab.texts(css("h2")) == ["G", "Shapes for Am"]
@@ -244,7 +241,7 @@ test "she can pin a chord that Play has gone on from, and it adds no stroke" {
 
 test "she can type a shape over several bars, and Play takes it up the next time round" {
   set_time_limit(120s)
-  tab = open_song("| E7#9 A7 |", :picked)
+  tab = open_at_120("| E7#9 A7 |", :picked)
   for label in ["Play", "Other shapes"] { tab.press_in(label, "enter") }
   for key in "x space 7 space 6 space 7 space 8 space x".words() {
     listen(500ms)
@@ -260,7 +257,7 @@ test "she can type a shape over several bars, and Play takes it up the next time
 }
 
 test "after a stall, the strokes that were missed are skipped" with Speaker = Ear { stall: 2.3 } {
-  tab = open_song("C G Am", :beats)
+  tab = open_at_120("C G Am", :beats)
   tab.press("p")
   listen(1900ms)
   expect strokes() == ["0 {c_down}", "0.5 {c_down}", "3.5 {g_down}", "4 A2 E3 A3 C4 E4"]
@@ -270,7 +267,7 @@ test "after a stall, the strokes that were missed are skipped" with Speaker = Ea
 test "slow output has each stroke in time, with its own bar's chord"
     with Speaker = Ear { buffer: each(0.08, 0.16) } {
   set_time_limit(120s)
-  tab = open_song("C G Am F", :beats)
+  tab = open_at_120("C G Am F", :beats)
   tab.press("p")
   listen(15300ms)
   bars = [c_down, g_down, "A2 E3 A3 C4 E4", "F3 A3 C4 F4"]
@@ -279,7 +276,7 @@ test "slow output has each stroke in time, with its own bar's chord"
 
 test "on slow output, each stroke that's waiting is planned again from its own chord's new shape"
     with Speaker = Ear { buffer: 0.16 } {
-  tab = open_song("| C / / G / / / / |")
+  tab = open_at_120("| C / / G / / / / |")
   tab.press("p")
   while strokes().size < 3 { listen(20ms) }
   expect strokes() == ["0 {c_down}", "0.5 {c_down}", "0.75 {g_down}"]
@@ -291,7 +288,7 @@ test "on slow output, each stroke that's waiting is planned again from its own c
 test "on slow output the strings still shiver, though their next strokes are already planned"
     with Speaker = Ear { buffer: 0.16 } {
   set_time_limit(120s)
-  tab = open_song("| {"E ".repeat(16)}|")
+  tab = open_at_120("| {"E ".repeat(16)}|")
   tab.set_frame_rate(25)
   tab.press("p")
   var most = 0
@@ -304,7 +301,7 @@ test "on slow output the strings still shiver, though their next strokes are alr
 }
 
 test "even in a crowded bar at 240, each strum is over within its step" {
-  tab = open_song("| {"E G ".repeat(8)}|", :beats)
+  tab = open_at_120("| {"E G ".repeat(8)}|", :beats)
   tab.type("Tempo", "240")
   for key in ["enter", "p"] { tab.press(key) }
   listen(980ms)
@@ -312,7 +309,7 @@ test "even in a crowded bar at 240, each strum is over within its step" {
 }
 
 test "a tempo that's half typed is left alone as the chords go by" {
-  tab = open_song("| C G |")
+  tab = open_at_120("| C G |")
   tab.press("p")
   tab.type("Tempo", "1")
   listen(1100ms)

@@ -1,8 +1,8 @@
 // Long random sessions, in which all that's heard is compared with what the page shows.
-import codec
 import random
 import test_tabs { BrowserTab, css, open_tab, wait }
-import ./ear { Ear, damped, listen, open_song }
+import ./browsing { choose_by_keys, link_holding, open_by_typing, save_songbook }
+import ./ear { Ear, damped, listen }
 import ./speaker { Speaker }
 
 with test_tabs, Speaker = Ear {}
@@ -55,13 +55,10 @@ fn make(change: Change, tab: BrowserTab, edit dice: random.Rng) {
 
       tab.press_in(choice, "enter")
     }
-    :example => {
-      tab.press_in("Songs", "enter")
-      tab.press_in(one_of(["Campfire", "Back porch"], edit dice), "enter")
-    }
-    :new_song => for label in ["Songs", "New song"] { tab.press_in(label, "enter") }
-    :link => tab.visit("/#{codec.base64(song)}")
-    :other_tab => tab.store(:local, "songbook", "\{\"current\":{song}}")
+    :example => choose_by_keys(tab, one_of(["Campfire", "Back porch"], edit dice))
+    :new_song => choose_by_keys(tab, "New song")
+    :link => tab.visit(link_holding(song))
+    :other_tab => save_songbook(tab, "\{\"current\":{song}}")
   }
 }
 
@@ -120,7 +117,7 @@ fn Listener.drag(edit self, tab: BrowserTab, from: Int, to: Int) {
 
 test "however the chord changes in mid-stroke, each string sounds just the note that's shown" {
   set_time_limit(480s)
-  tab = open_song(lines[0])
+  tab = open_by_typing(lines[0])
   tab.set_frame_rate(4)
   var dice = random.new(each(1, 2)), listener = Listener {}, damping_changes = Set<Change>()
   for _ in 0..6 {
@@ -157,7 +154,7 @@ test "however the chord changes in mid-stroke, each string sounds just the note 
 
 test "whatever she changes while it plays, Play plucks just the notes that are shown, or stops" {
   set_time_limit(480s)
-  tab = open_song(lines[0])
+  tab = open_by_typing(lines[0])
   tab.set_frame_rate(1)
   var dice = random.new(each(1, 2)), listener = Listener {}, planned = 0
   for _ in 0..2 {
@@ -192,7 +189,7 @@ test "whatever she changes while it plays, Play plucks just the notes that are s
 }
 
 test "a hidden tab's strings are damped when another tab changes the chord" {
-  tab = open_song("C")
+  tab = open_by_typing("C")
   other = open_tab("/")
   tab.press("down")
   tab.hide()

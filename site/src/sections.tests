@@ -1,8 +1,6 @@
-import codec
-import json
 import test_tabs { BrowserTab, css, open_tab }
+import ./browsing { open_by_link, open_by_typing }
 import ./chart
-import ./ear { open_song }
 import ./samples { harbor }
 import ./song { Song }
 
@@ -13,7 +11,7 @@ fn place(tab: BrowserTab) -> Text { tab.texts(css("h2, .prompt p")).join(" | ") 
 fn section(number: Int) -> Text { css(".section:nth-child({number})") }
 
 test "she sees the next chord, her section, the time round, and lyrics only on their line" {
-  tab = open_song(harbor)
+  tab = open_by_typing(harbor)
   verse = [("Am", "F", 1), ("F", "Am", 1), ("Am", "F", 2), ("F", "C", 2)]
   for (number, heading) in [
     (1, "Verse"),
@@ -40,7 +38,7 @@ test "she sees the next chord, her section, the time round, and lyrics only on t
 }
 
 test "one click reaches a section, and a card keeps her in it" {
-  tab = open_song(harbor)
+  tab = open_by_typing(harbor)
   expect tab.texts(css(".section")) == ["Verse", "Chorus ×2", "verse", "Chorus"]
   tab.click(section(4))
   expect place(tab) == "Next G | Chorus | C"
@@ -51,13 +49,13 @@ test "one click reaches a section, and a card keeps her in it" {
 }
 
 test "the cards show bar lines, headings, slashes and repeats" {
-  tab = open_song("{harbor}\n[End]\nD | / E x3")
+  tab = open_by_typing("{harbor}\n[End]\nD | / E x3")
   expect tab.texts(css(".bar strong")) == ["Am", "F", "C", "F", "D"]
   expect tab.texts(css(".margin")) == ["Verse", "×2", "Chorus", "", "/ /", "", "End | /", "×3"]
 }
 
 test "a heading with nothing to replay is marked, and has no steps" {
-  tab = open_song("[Bridge]")
+  tab = open_by_typing("[Bridge]")
   expect tab.texts(css(".section.silent")) == ["Bridge No chords"]
   tab.press("space")
   expect tab.count(css(".chord")) == 0 and place(tab) == "" and tab.is_disabled("Next chord")
@@ -95,7 +93,7 @@ const five_verses = """
   """
 
 test "each replay shows its own words, or else those that are written with the chords" {
-  tab = open_song(five_verses)
+  tab = open_by_typing(five_verses)
   expect chart.read(five_verses).size() == 24
     and tab.count(css(".chord.silent, .section.silent")) == 0
   for verse in [
@@ -114,13 +112,13 @@ test "each replay shows its own words, or else those that are written with the c
 }
 
 test "a replay's words show even if they're the only ones in the song" {
-  tab = open_song("[Verse]\nAm F\n[Verse]\n> late words")
+  tab = open_by_typing("[Verse]\nAm F\n[Verse]\n> late words")
   expect sung(tab, 5) == ["Am", "F", "Am/late words", "F/late words", "Am"]
 }
 
 test "four lines of lyrics under one line of chords all show, on a laptop or a phone" {
   words = "I left a lantern on the landing for you, my dear"
-  tab = open_tab("/#{codec.base64(json.encode(Song { line: "C x4{"\n> {words}".repeat(4)}" }))}")
+  tab = open_by_link(Song { line: "C x4{"\n> {words}".repeat(4)}" })
   (width, height) = each((1280, 620), (360, 640))
   tab.resize(width, height)
   expect tab.texts(css(".lyrics p")) == [words; 4]
@@ -139,10 +137,6 @@ const two_lines = """
   > Come home
   C G
   """
-
-fn open_by_link(line: Str) -> BrowserTab {
-  open_tab("/#{codec.base64(json.encode(Song { line }))}")
-}
 
 // Both lines are whole, in rows that are at least 20 pixels tall, and nothing else is there.
 fn expect_two_lines_in_sight(tab: BrowserTab, width: Int) {
@@ -163,7 +157,7 @@ fn expect_two_lines_in_sight(tab: BrowserTab, width: Int) {
 
 test "two lines of words are in sight on a phone, a tablet or a laptop, and the strings stay put" {
   set_time_limit(120s)
-  tab = open_by_link(two_lines)
+  tab = open_by_link(Song { line: two_lines })
   for width in [320, 390, 701, 768, 820, 1024, 1366] {
     tab.resize(width, 900)
     expect_two_lines_in_sight(tab, width)
@@ -178,7 +172,8 @@ test "two lines of words are in sight on a phone, a tablet or a laptop, and the 
 test "they're in sight at any width from 320, whatever is said beside them" {
   set_time_limit(300s)
   heading = each("", "[The verse that comes before the last chorus but one] x2")
-  tab = open_by_link(two_lines.replace("[Verse]", heading).replace("Em C D", "F#m7b5/C C D x2"))
+  line = two_lines.replace("[Verse]", heading).replace("Em C D", "F#m7b5/C C D x2")
+  tab = open_by_link(Song { line })
 
   // The words have the least room just after the layout changes, which is at a round width.
   for width in List<Int>.filled_by(40, at => 320 + 20 * at) + [1200, 1280, 1920, 2560] {

@@ -1,5 +1,6 @@
 import test_tabs { BrowserTab, css }
-import ./ear { Ear, damped, heard, open_song, strikes }
+import ./browsing { open_by_typing }
+import ./ear { Ear, damped, heard, strikes }
 import ./speaker { Speaker }
 
 with test_tabs, Speaker = Ear {}
@@ -7,7 +8,7 @@ with test_tabs, Speaker = Ear {}
 fn pegs(tab: BrowserTab) -> Text { tab.texts(css(".pegs output")).join(" ") }
 
 test "a named tuning sets all six strings, and the keys play it straight away" {
-  tab = open_song("C G")
+  tab = open_by_typing("C G")
   tab.click("Tuning: Standard")
   tab.click("Open G")
   expect pegs(tab) == "D2 G2 D3 G3 B3 D4"
@@ -17,14 +18,14 @@ test "a named tuning sets all six strings, and the keys play it straight away" {
 }
 
 test "the arrows in the tuning menu don't strum" {
-  tab = open_song("C G")
+  tab = open_by_typing("C G")
   tab.press_in("Tuning: Standard", "enter")
   for key in ["down", "space"] { tab.press(key) }
   expect tab.is_visible("Tuning: Drop D") and heard() == "" and tab.texts(css("h2")) == ["C"]
 }
 
 test "turning a peg changes the fingering, and not the chord" {
-  tab = open_song("E")
+  tab = open_by_typing("E")
   tab.click("Tune string 3 up")
   expect pegs(tab) == "E2 A2 D3 A♭3 B3 E4" and tab.is_visible("Tuning: Your own")
   tab.press("down")
@@ -32,13 +33,13 @@ test "turning a peg changes the fingering, and not the chord" {
 }
 
 test "a peg stops at the end of its range" {
-  tab = open_song("E")
+  tab = open_by_typing("E")
   for _ in 0..12 { tab.press_in("Tune string 6 down", "enter") }
   expect pegs(tab) == "E1 A2 D3 G3 B3 E4" and tab.is_disabled("Tune string 6 down")
 }
 
 test "too narrow a reach silences a ringing chord, and a wider one finds its shape again" {
-  tab = open_song("F#maj7")
+  tab = open_by_typing("F#maj7")
   tab.press("down")
   for _ in 0..3 { tab.click("Narrow the reach") }
   expect tab.texts(css(".reach output")) == ["1 fret"] and tab.is_disabled("Narrow the reach")
@@ -48,7 +49,7 @@ test "too narrow a reach silences a ringing chord, and a wider one finds its sha
 }
 
 test "with a capo, a chord still sounds as it's named" {
-  tab = open_song("Eb")
+  tab = open_by_typing("Eb")
   for _ in 0..3 { tab.click("Raise the capo") }
   tab.press("down")
   expect tab.texts(css(".capo output")) == ["Fret 3"]
@@ -58,7 +59,7 @@ test "with a capo, a chord still sounds as it's named" {
 }
 
 test "barres can be turned off, by the pointer or by Enter" {
-  tab = open_song("F")
+  tab = open_by_typing("F")
   tab.click("Barres")
   expect tab.is_visible("F: x x 3 2 1 1") and tab.count(css(".finger.lifted")) == 0
   tab.press("enter")
@@ -66,7 +67,7 @@ test "barres can be turned off, by the pointer or by Enter" {
 }
 
 test "a diagram counts its frets and open strings from the capo" {
-  tab = open_song("Eb")
+  tab = open_by_typing("Eb")
   for _ in 0..3 { tab.click("Raise the capo") }
   expect tab.count(css(".chord circle.mark")) == 2
   tab.type("Chords", "Em")

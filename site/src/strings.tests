@@ -1,6 +1,7 @@
 import random
 import test_tabs { BrowserTab, css, open_tab, wait }
-import ./ear { Ear, damped, heard, open_song, strikes }
+import ./browsing { open_by_typing }
+import ./ear { Ear, damped, heard, strikes }
 
 with test_tabs, Speaker = Ear {}
 
@@ -17,7 +18,7 @@ fn stroke(tab: BrowserTab, from: F64, to: F64, pause: Duration = 10ms) {
 }
 
 test "a downstroke begins in the bass, an upstroke ends there, and both skip muted strings" {
-  tab = open_song("D")
+  tab = open_by_typing("D")
   stroke(tab, 50.0, 300.0)
   stroke(tab, 300.0, 50.0)
   expect heard() == "D3 A3 D4 F♯4 F♯4 D4 A3 D3"
@@ -26,7 +27,7 @@ test "a downstroke begins in the bass, an upstroke ends there, and both skip mut
 
 test "a faster stroke is harder" {
   set_time_limit(120s)
-  tab = open_song("D")
+  tab = open_by_typing("D")
   stroke(tab, 50.0, 300.0, pause: 80ms)
   stroke(tab, 50.0, 300.0, pause: 8ms)
   expect strikes()[0].attack.force < 0.2 and strikes()[4].attack.force > 0.8
@@ -45,13 +46,13 @@ test "a click plucks one string, and takes the keys from the chord field" {
 }
 
 test "a right click plucks nothing" {
-  tab = open_song("Em")
+  tab = open_by_typing("Em")
   tab.right_click(css(".strings"))
   expect heard() == ""
 }
 
 test "two fingers pluck separately, and an interrupted touch plucks nothing" {
-  tab = open_song("Em")
+  tab = open_by_typing("Em")
   tab.finger_down(css(".strings"), 900.0, 90.0, finger: 1)
   tab.finger_down(css(".strings"), 1000.0, 280.0, finger: 2)
   tab.finger_move(css(".strings"), 1000.0, 210.0, finger: 2)
@@ -63,19 +64,19 @@ test "two fingers pluck separately, and an interrupted touch plucks nothing" {
 }
 
 test "the arrow keys strum" {
-  tab = open_song("Am Dm")
+  tab = open_by_typing("Am Dm")
   for key in ["down", "space", "up"] { tab.press(key) }
   expect heard() == "A2 E3 A3 C4 E4 F4 D4 A3 D3"
 }
 
 test "a change of chord stops the strings whose notes change" {
-  tab = open_song("C Am")
+  tab = open_by_typing("C Am")
   for key in ["down", "space"] { tab.press(key) }
   expect damped() == [1, 3]
 }
 
 test "a chord with no shape stops every string, and can't be played" {
-  tab = open_song("E {each("C13b9#9#11", "H")}")
+  tab = open_by_typing("E {each("C13b9#9#11", "H")}")
   for key in ["down", "space", "down"] { tab.press(key) }
   stroke(tab, 50.0, 300.0)
   expect heard() == "E2 B2 E3 A♭3 B3 E4"
@@ -83,7 +84,7 @@ test "a chord with no shape stops every string, and can't be played" {
 }
 
 test "so does deleting the chord" {
-  tab = open_song("D")
+  tab = open_by_typing("D")
   tab.press("down")
   tab.type("Chords", "")
   expect damped() == [2, 3, 4, 5]
@@ -94,7 +95,7 @@ fn wire(tab: BrowserTab, string: Int) -> Text {
 }
 
 test "a struck string shivers from its fret to the bridge, and comes to rest" {
-  tab = open_song("C")
+  tab = open_by_typing("C")
   at_rest = wire(tab, 1)
   expect tab.is_visible("Drag across the strings to strum")
   tab.press("down")
@@ -109,7 +110,7 @@ test "a struck string shivers from its fret to the bridge, and comes to rest" {
 }
 
 test "a string that's damped stops shivering" {
-  tab = open_song("C Am")
+  tab = open_by_typing("C Am")
   tab.press("down")
   wait(200ms)
   tab.press("space")
@@ -132,7 +133,7 @@ table notes_of(name: Str) -> List<Int> {
 
 test "whatever is done, every string that's sounding is in the chord that's shown" {
   set_time_limit(300s)
-  tab = open_song("C Am7 F#maj7 H D/F#")
+  tab = open_by_typing("C Am7 F#maj7 H D/F#")
   var sounding = Map<Int, Int>(), dice = random.new(1)
   for _ in 0..200 {
     control = controls[dice.below(controls.size)]
@@ -153,7 +154,7 @@ test "whatever is done, every string that's sounding is in the chord that's show
 }
 
 test "a number key plucks that string, as a click on it does" {
-  tab = open_song("C")
+  tab = open_by_typing("C")
   for number in 1..=6 { tab.press("{number}") }
   expect heard() == "E4 C4 G3 E3 C3"
   tab.press_in("Chords", "5")
@@ -161,7 +162,7 @@ test "a number key plucks that string, as a click on it does" {
 }
 
 test "with Shift, the arrows strum slowly and softly" {
-  tab = open_song("D")
+  tab = open_by_typing("D")
   for key in ["shift+down", "shift+up", "down"] { tab.press(key) }
   expect heard() == "D3 A3 D4 F♯4 F♯4 D4 A3 D3 D3 A3 D4 F♯4"
   for gentle in [strikes()[3], strikes()[7]] {

@@ -1,7 +1,10 @@
-import codec
 import json
 import test_tabs { BrowserTab, css, open_tab }
-import ./ear { Ear, heard, open_song }
+import ./browsing {
+  choose, choose_by_keys, copy_link, earlier_songs, link_holding, open_by_typing, rhythm_shown,
+  save_songbook, saved_songbook,
+}
+import ./ear { Ear, heard }
 import ./samples { harbor }
 import ./setup { Setup }
 import ./songbook { Songbook }
@@ -10,7 +13,7 @@ import ./speaker { Speaker }
 with test_tabs
 
 test "a song and its tuning outlast a reload, and follow into another tab" {
-  tab = open_song("Am F")
+  tab = open_by_typing("Am F")
   other = open_tab("/")
   for _ in 0..2 { tab.click("Tune string 6 down") }
   tab.reload()
@@ -28,26 +31,22 @@ test "the page still works when nothing can be saved" {
 }
 
 test "every example can be played, and the song that it replaced can be had back" {
-  tab = open_song("Am F")
+  tab = open_by_typing("Am F")
   tab.click("Raise the capo")
   for example in Example.all {
-    tab.click("Songs")
-    tab.click(example.title)
+    choose(tab, example.title)
     expect tab.value("Chords") == example.line and tab.count(css(".chord.silent")) == 0
     expect tab.is_visible("Tuning: {example.tuning.title}")
   }
 
-  tab.click("Songs")
-  tab.click("Am F")
+  choose(tab, "Am F")
   expect tab.value("Chords") == "Am F" and tab.is_visible("Fret 1")
 }
 
 test "a link carries the song to a friend, and opens only once" {
-  tab = open_song("F♯m D/F#")
+  tab = open_by_typing("F♯m D/F#")
   for _ in 0..2 { tab.click("Tune string 6 down") }
-  tab.click("Copy link")
-  (_, fragment) = (tab.copied() else "").cut('#')
-  friend = open_tab("/#{fragment else ""}", browser: "friend")
+  friend = open_tab(copy_link(tab), browser: "friend")
   expect friend.value("Chords") == "F♯m D/F#" and friend.is_visible("Tuning: Drop D")
   friend.type("Chords", "E")
   friend.reload()
@@ -55,8 +54,8 @@ test "a link carries the song to a friend, and opens only once" {
 }
 
 test "a damaged link changes nothing" {
-  tab = open_song("Am F")
-  tab.visit("/#{each("nonsense", codec.base64(`{"line":"C","setup":{"reach":40}}`))}")
+  tab = open_by_typing("Am F")
+  tab.visit(each("/#nonsense", link_holding(`{"line":"C","setup":{"reach":40}}`)))
   expect tab.value("Chords") == "Am F" and tab.has_text(css(".toast"), "damaged")
 }
 
@@ -69,11 +68,11 @@ test "a song opens at its first chord, and an untouched example isn't kept as on
 
 test "her song outlasts an evening of trying the examples with a capo" {
   set_time_limit(120s)
-  tab = open_song("Am F")
+  tab = open_by_typing("Am F")
   for capo in [1, 2] {
     for at in 0..Example.all.size {
       // By its place, since one that she has changed may be listed under the same title.
-      for label in ["Songs", css("[role=menuitem]:nth-of-type({at + 2})")] { tab.click(label) }
+      choose(tab, css("[role=menuitem]:nth-of-type({at + 2})"))
       expect tab.value("Chords") == Example.all[at].line
       for _ in 0..capo { tab.click("Raise the capo") }
     }
@@ -87,7 +86,7 @@ test "the oldest of many songs can be reached on a phone" {
   tab = open_tab("/")
   tab.resize(360, 640)
   songs = List.filled_by(60, at => "\{\"line\":\"Am {at}\"}")
-  tab.store(:local, "songbook", "\{\"earlier\":[{songs.join(",")}]}")
+  save_songbook(tab, "\{\"earlier\":[{songs.join(",")}]}")
   tab.click("Songs")
   menu = tab.bounding_box(css("[role=menu]"))
   expect 0.0 <= menu.y and menu.y + menu.height <= 640.0
@@ -96,7 +95,7 @@ test "the oldest of many songs can be reached on a phone" {
 }
 
 test "an example doesn't ask for a barre after she has turned them off" {
-  tab = open_song("Am")
+  tab = open_by_typing("Am")
   for label in ["Barres", "Songs", "Walking down"] { tab.click(label) }
   expect not tab.is_checked("Barres") and tab.is_visible("F: x x 3 2 1 1")
 }
@@ -106,9 +105,9 @@ test "every example is fitted to her hand, which doesn't make it a song of her o
   (reach, barres) = (each(1..=6), each(true, false))
   setup = "\{\"capo\":2,\"reach\":{reach},\"allows_barres\":{barres}}"
   tab = open_tab("/")
-  tab.store(:local, "songbook", "\{\"current\":\{\"line\":\"Am\",\"setup\":{setup}}}")
+  save_songbook(tab, "\{\"current\":\{\"line\":\"Am\",\"setup\":{setup}}}")
   for example in Example.all {
-    for label in ["Songs", example.title] { tab.press_in(label, "enter") }
+    choose_by_keys(tab, example.title)
     expect tab.value("Chords") == example.line and tab.texts(css(".capo output")) == ["None"]
     expect tab.texts(css(".reach output")) == [reach.with_noun("fret", "frets")]
     expect tab.is_checked("Barres") == barres
@@ -116,18 +115,6 @@ test "every example is fitted to her hand, which doesn't make it a song of her o
 
   tab.press_in("Songs", "enter")
   expect tab.texts(css("[role=menuitem] .title"))[Example.all.size..] == ["Am"]
-}
-
-fn choose(tab: BrowserTab, item: Str) {
-  for label in ["Songs", item] { tab.click(label) }
-}
-
-// Opens Songs to read them, and closes it again.
-fn earlier_songs(tab: BrowserTab) -> List<Text> {
-  tab.click("Songs")
-  titles = tab.texts(css("[role=menuitem] .title"))
-  tab.press("escape")
-  titles[Example.all.size..]
 }
 
 fn settings_shown(tab: BrowserTab) -> Text {
@@ -138,7 +125,7 @@ fn settings_shown(tab: BrowserTab) -> Text {
 test "she starts a second song, and the first keeps its tuning, capo and pin"
     with Speaker = Ear {} {
   set_time_limit(120s)
-  tab = open_song("Am F C G")
+  tab = open_by_typing("Am F C G")
   for label in ["Tuning: Standard", "Drop D", "Raise the capo", "Raise the capo"] {
     tab.click(label)
   }
@@ -192,11 +179,11 @@ test "New song keeps all of any song of her own, and carries over just the tunin
   )
   older: List<Song> = [Song { line: "G", setup: odd_setup, pins }, Song { line: "Em" }]
   tab = open_tab("/")
-  tab.store(:local, "songbook", json.encode(Songbook { current: left, earlier: older }))
-  for label in ["Songs", "New song"] { tab.press_in(label, "enter") }
+  save_songbook(tab, json.encode(Songbook { current: left, earlier: older }))
+  choose_by_keys(tab, "New song")
   tab.type("Chords", "D A")
 
-  expect json.try_decode<Songbook>(tab.stored(:local, "songbook") else "") == Songbook {
+  expect json.try_decode<Songbook>(saved_songbook(tab) else "") == Songbook {
     current: Song { line: "D A", setup: Setup { ..left.setup, capo: 0 } },
     earlier: if is_her_own { [left] + older } else { older },
     openings: 1,
@@ -204,7 +191,7 @@ test "New song keeps all of any song of her own, and carries over just the tunin
 }
 
 test "whichever key chooses New song, the next key is the first of her line" {
-  tab = open_song("Am F C")
+  tab = open_by_typing("Am F C")
   tab.press("space")
   tab.press_in("Songs", "enter")
 
@@ -216,30 +203,26 @@ test "whichever key chooses New song, the next key is the first of her line" {
 }
 
 test "New song keeps what another tab has just saved, even before this one hears of it" {
-  tab = open_song("Am F")
+  tab = open_by_typing("Am F")
   tab.press_in("Songs", "enter")
-  tab.store(:local, "songbook", `{"current":{"line":"Am F C"}}`, is_heard: false)
+  save_songbook(tab, `{"current":{"line":"Am F C"}}`, is_heard: false)
   tab.press_in("New song", "enter")
   expect tab.value("Chords") == "" and earlier_songs(tab) == ["Am F C"]
 }
 
 test "Songs lists a song by its title" {
-  tab = open_song(harbor)
+  tab = open_by_typing(harbor)
   choose(tab, "New song")
   expect earlier_songs(tab) == ["Harbor"]
   choose(tab, "Harbor")
   expect tab.value("Chords") == harbor
 }
 
-fn rhythm_shown(tab: BrowserTab) -> Text {
-  "{tab.value("Tempo")} {tab.texts(css(".rhythm [aria-pressed=true]")).join(" ")}"
-}
-
 // Copy link made this for Am F C G, before songs had a rhythm.
 const old_song = `{"line":"Am F C G","setup":{"tuning":[40,45,50,55,59,64],"capo":0,"reach":4,"allows_barres":true},"pins":{}}`
 
 test "the tempo, beats and pattern belong to the song, and an old link has the first ones" {
-  tab = open_tab("/#{codec.base64(old_song)}")
+  tab = open_tab(link_holding(old_song))
   expect rhythm_shown(tab) == "90 4 Folk" and tab.texts(css(".bar strong")) == ["Am", "F", "C", "G"]
   for card in ["Am: x 0 2 2 1 0", "F: x x 3 2 1 1", "C: x 3 2 0 1 0", "G: 3 2 0 0 0 3"] {
     expect tab.is_visible(card)
@@ -248,9 +231,7 @@ test "the tempo, beats and pattern belong to the song, and an old link has the f
   tab.type("Tempo", "132")
   for label in ["3 beats", "Picked"] { tab.click(label) }
   tab.reload()
-  tab.click("Copy link")
-  (_, fragment) = (tab.copied() else "").cut('#')
-  for showing in [tab, open_tab("/#{fragment else ""}", browser: "friend")] {
+  for showing in [tab, open_tab(copy_link(tab), browser: "friend")] {
     expect rhythm_shown(showing) == "132 3 Picked"
   }
 
@@ -262,7 +243,7 @@ test "the tempo, beats and pattern belong to the song, and an old link has the f
 
 test "a songbook that was saved before songs had a rhythm still opens" {
   tab = open_tab("/")
-  tab.store(:local, "songbook", "\{\"current\":{old_song},\"earlier\":[\{\"line\":\"D\"}]}")
+  save_songbook(tab, "\{\"current\":{old_song},\"earlier\":[\{\"line\":\"D\"}]}")
   expect tab.value("Chords") == "Am F C G" and rhythm_shown(tab) == "90 4 Folk"
   expect earlier_songs(tab) == ["D"]
 }
@@ -276,7 +257,7 @@ test "an example with a rhythm of her own is kept, as one with a capo is" {
 
 test "only a tempo from 40 to 240 is taken" {
   (typed, kept) = each(("40", 40), ("240", 240), ("39", 90), ("241", 90), ("", 90), ("99.5", 90))
-  tab = open_song("C")
+  tab = open_by_typing("C")
   tab.type("Tempo", typed)
   tab.press("enter")
   expect tab.is_focused(css("#guitar")) and rhythm_shown(tab) == "{kept} 4 Folk"

@@ -1,7 +1,7 @@
 // Undo and Redo are the browser's own, so these run in Chromium.
-import codec
 import json
 import test_tabs { BrowserTab, css, open_tab }
+import ./browsing { choose, link_to, save_songbook, saved_songbook }
 import ./setup { Setup }
 import ./song { Song }
 
@@ -13,16 +13,10 @@ fn open_in_chromium() -> BrowserTab {
   tab
 }
 
-fn choose(tab: BrowserTab, item: Str) {
-  for label in ["Songs", item] { tab.click(label) }
-}
-
 fn write_song(tab: BrowserTab, line: Str) {
   choose(tab, "New song")
   tab.type("Chords", line)
 }
-
-fn link_to(song: Song) -> Text { "/#{codec.base64(json.encode(song))}" }
 
 test "Undo and Redo don't bring the song that she emptied into the one that she opened" {
   set_time_limit(120s)
@@ -106,7 +100,7 @@ fn open_by(opening: Opening, tab: BrowserTab) {
 }
 
 fn shown_and_saved(tab: BrowserTab) -> List<Text> {
-  [tab.value("Chords"), tab.value("Tempo"), tab.stored(:local, "songbook") else ""]
+  [tab.value("Chords"), tab.value("Tempo"), saved_songbook(tab) else ""]
 }
 
 test "whatever she did before, and however a song was opened, Undo stops at how it was then" {
@@ -155,10 +149,10 @@ test "an Undo in a tab that hasn't yet heard of another song leaves that song al
   for writing in [tab, other] { write_song(writing, "Am F") }
   tab.press("backspace")
   choose(other, "Garage")
-  saved = other.stored(:local, "songbook")
-  tab.store(:local, "songbook", saved, is_heard: false)
+  saved = saved_songbook(other) else panic("Garage was saved")
+  save_songbook(tab, saved, is_heard: false)
   tab.press("ctrl+z")
-  expect tab.stored(:local, "songbook") == saved and tab.value("Chords") == other.value("Chords")
+  expect saved_songbook(tab) == saved and tab.value("Chords") == other.value("Chords")
 }
 
 test "the focus stays where it was when a link or another tab changes the song" {
