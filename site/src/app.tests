@@ -45,19 +45,6 @@ test "Space steps through the chords and round again, once the typing is done" {
   expect tab.texts(css(".chord[aria-current]")) == ["G"]
 }
 
-test "Space takes one step, even if it's held, or a button was just clicked" {
-  tab = open_tab("/")
-  tab.type("Chords", "C G Am Em D")
-  tab.click("Next chord")
-  tab.press("space")
-  expect tab.texts(css("h2")) == ["Am"]
-  tab.click("C: x 3 2 0 1 0")
-  tab.key_down("space")
-  tab.key_repeat("space")
-  tab.key_up("space")
-  expect tab.texts(css("h2")) == ["G"]
-}
-
 test "a name that's unknown, and a chord with no shape, are marked" {
   tab = open_tab("/")
   tab.type("Chords", "H7 C13b9#9#11 C")
@@ -116,31 +103,10 @@ test "the place survives a line that shrinks, or is emptied" {
   expect tab.texts(css("h2")) == ["D"]
 }
 
-test "a diagram begins at the nut, or else says which fret it begins at" {
-  tab = open_tab("/")
-  tab.type("Chords", "C")
-  expect tab.count(css(".chord .nut")) == 1 and tab.count(css(".chord circle.mark")) == 2
-  expect tab.attribute(css(".chord .finger-3"), "x") == "24"
-  expect tab.attribute(css(".chord .finger-3"), "y") == "43"
-  tab.type("Chords", "C#m")
-  expect tab.texts(css(".first-fret")) == ["4"] and tab.count(css(".chord path.mark")) == 1
-  expect tab.attribute(css(".chord .finger-1"), "y") == "15"
-  expect tab.attribute(css(".chord .finger-1"), "width") == "54"
-}
-
 test "the browser's own audio takes plucks, plucks again and damping" {
   tab = open_tab("/")
   for key in ["down", "up", "space", "down"] { tab.press(key) }
   expect tab.texts(css("h2")) == ["G/B"]
-}
-
-test "the help's examples are all chords that can be played" {
-  tab = open_tab("/")
-  tab.press("?")
-  examples = tab.texts(css("dialog strong"))[0]
-  tab.click("Close")
-  tab.type("Chords", examples)
-  expect tab.count(css(".chord")) == 12 and tab.count(css(".chord.silent")) == 0
 }
 
 test "a phone shows the current card and every finger, even far up the neck" {
@@ -161,16 +127,6 @@ test "in a short window, a step doesn't scroll the guitar away" {
   before = tab.bounding_box(css(".stage"))
   tab.press("space")
   expect before.y < 50.0 and tab.bounding_box(css(".stage")) == before
-}
-
-test "Space only steps, when the focus was left on a menu's button or a disabled one" {
-  tab = open_tab("/")
-  tab.click("Songs")
-  for key in ["escape", "space"] { tab.press(key) }
-  expect tab.texts(css("h2")) == ["G/B"] and tab.attribute("Songs", "aria-expanded") == "false"
-  for _ in 0..2 { tab.click("Widen the reach") }
-  tab.press("space")
-  expect tab.texts(css("h2")) == ["Am"]
 }
 
 test "Enter starts another line, and Escape goes to the guitar" {
@@ -202,21 +158,6 @@ test "a rest is silent, but only mistakes are marked" {
   expect tab.count(css(".string.silent")) == 6
   tab.type("Chords", "/ C x10")
   expect cards(tab) == ["/: Unknown chord", "C: x 3 2 0 1 0", "x10: Unknown chord"]
-}
-
-test "the help explains each part of the notation" {
-  tab = open_tab("/")
-  tab.press("?")
-  written = tab.texts(css(".notation dt")).join(" ")
-  for part in ["#", ">", "[", "x2", "|", "/", "N.C."] { expect written.contains(part) }
-}
-
-test "the help explains her own shapes, and a replay's own words" {
-  tab = open_tab("/")
-  tab.press("?")
-  for words in ["Your own shape", "x7678x", "its own words"] {
-    expect tab.has_text(css("dialog"), words)
-  }
 }
 
 test "however long the song, the guitar, the lyrics and Play fit a laptop's screen, or a phone's" {

@@ -45,6 +45,11 @@ pub fn earlier_songs(tab: BrowserTab) -> List<Text> {
   titles[Example.all.size..]
 }
 
+// The words, the next chord, the section and the chord, such as "Next G | Chorus | C".
+pub fn place_shown(tab: BrowserTab) -> Text { tab.texts(css("h2, .prompt p")).join(" | ") }
+
+pub fn section_button(number: Int) -> Text { css(".section:nth-child({number})") }
+
 // The tempo, the beats and the pattern, such as "90 4 Folk".
 pub fn rhythm_shown(tab: BrowserTab) -> Text {
   "{tab.value("Tempo")} {tab.texts(css(".rhythm [aria-pressed=true]")).join(" ")}"

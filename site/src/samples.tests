@@ -1,4 +1,4 @@
-// A song, shapes from a chord book, and a plain model of a hand, for the tests to share.
+// Songs, shapes from a chord book, and a plain model of a hand, for the tests to share.
 import ./chords { Chord }
 import ./fingering { Frets }
 import ./setup { Setup }
@@ -14,6 +14,9 @@ pub const harbor = """
   [verse]
   [Chorus]
   """
+
+// Copy link made this for Am F C G, before songs had a rhythm.
+pub const old_song = `{"line":"Am F C G","setup":{"tuning":[40,45,50,55,59,64],"capo":0,"reach":4,"allows_barres":true},"pins":{}}`
 
 pub fn chord(name: Str) -> Chord { chords.parse(name) else panic("that isn't a chord") }
 

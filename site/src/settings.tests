@@ -1,5 +1,5 @@
 import test_tabs { BrowserTab, css }
-import ./browsing { open_by_typing }
+import ./browsing { open_by_typing, rhythm_shown }
 import ./ear { Ear, damped, heard, strikes }
 import ./speaker { Speaker }
 
@@ -72,4 +72,15 @@ test "a diagram counts its frets and open strings from the capo" {
   expect tab.count(css(".chord circle.mark")) == 2
   tab.type("Chords", "Em")
   expect tab.is_visible("Em: x 4 6 6 5 4") and tab.texts(css(".first-fret")) == ["4"]
+}
+
+test "only a tempo from 40 to 240 is taken" {
+  (typed, kept) = each(("40", 40), ("240", 240), ("39", 90), ("241", 90), ("", 90), ("99.5", 90))
+  tab = open_by_typing("C")
+  tab.type("Tempo", typed)
+  tab.press("enter")
+  expect tab.is_focused(css("#guitar")) and rhythm_shown(tab) == "{kept} 4 Folk"
+  expect tab.count(css(".toast")) == if kept == 90 { 1 } else { 0 }
+  tab.reload()
+  expect rhythm_shown(tab) == "{kept} 4 Folk"
 }

@@ -1,8 +1,8 @@
 import json
 import test_tabs { BrowserTab, css, open_tab }
 import ./browsing {
-  choose, choose_by_keys, copy_link, earlier_songs, link_holding, open_by_typing, rhythm_shown,
-  save_songbook, saved_songbook,
+  choose, choose_by_keys, earlier_songs, open_by_typing, rhythm_shown, save_songbook,
+  saved_songbook,
 }
 import ./ear { Ear, heard }
 import ./samples { harbor }
@@ -11,24 +11,6 @@ import ./songbook { Songbook }
 import ./speaker { Speaker }
 
 with test_tabs
-
-test "a song and its tuning outlast a reload, and follow into another tab" {
-  tab = open_by_typing("Am F")
-  other = open_tab("/")
-  for _ in 0..2 { tab.click("Tune string 6 down") }
-  tab.reload()
-  for showing in [tab, other] {
-    expect showing.value("Chords") == "Am F" and showing.is_visible("Tuning: Drop D")
-  }
-}
-
-test "the page still works when nothing can be saved" {
-  tab = open_tab("/")
-  tab.set_storage_full(true)
-  tab.type("Chords", "Am F")
-  for _ in 0..2 { tab.click("Tune string 6 down") }
-  expect tab.texts(css(".chord strong")) == ["Am", "F"] and tab.is_visible("Tuning: Drop D")
-}
 
 test "every example can be played, and the song that it replaced can be had back" {
   tab = open_by_typing("Am F")
@@ -41,22 +23,6 @@ test "every example can be played, and the song that it replaced can be had back
 
   choose(tab, "Am F")
   expect tab.value("Chords") == "Am F" and tab.is_visible("Fret 1")
-}
-
-test "a link carries the song to a friend, and opens only once" {
-  tab = open_by_typing("F♯m D/F#")
-  for _ in 0..2 { tab.click("Tune string 6 down") }
-  friend = open_tab(copy_link(tab), browser: "friend")
-  expect friend.value("Chords") == "F♯m D/F#" and friend.is_visible("Tuning: Drop D")
-  friend.type("Chords", "E")
-  friend.reload()
-  expect friend.value("Chords") == "E"
-}
-
-test "a damaged link changes nothing" {
-  tab = open_by_typing("Am F")
-  tab.visit(each("/#nonsense", link_holding(`{"line":"C","setup":{"reach":40}}`)))
-  expect tab.value("Chords") == "Am F" and tab.has_text(css(".toast"), "damaged")
 }
 
 test "a song opens at its first chord, and an untouched example isn't kept as one's own" {
@@ -218,50 +184,9 @@ test "Songs lists a song by its title" {
   expect tab.value("Chords") == harbor
 }
 
-// Copy link made this for Am F C G, before songs had a rhythm.
-const old_song = `{"line":"Am F C G","setup":{"tuning":[40,45,50,55,59,64],"capo":0,"reach":4,"allows_barres":true},"pins":{}}`
-
-test "the tempo, beats and pattern belong to the song, and an old link has the first ones" {
-  tab = open_tab(link_holding(old_song))
-  expect rhythm_shown(tab) == "90 4 Folk" and tab.texts(css(".bar strong")) == ["Am", "F", "C", "G"]
-  for card in ["Am: x 0 2 2 1 0", "F: x x 3 2 1 1", "C: x 3 2 0 1 0", "G: 3 2 0 0 0 3"] {
-    expect tab.is_visible(card)
-  }
-
-  tab.type("Tempo", "132")
-  for label in ["3 beats", "Picked"] { tab.click(label) }
-  tab.reload()
-  for showing in [tab, open_tab(copy_link(tab), browser: "friend")] {
-    expect rhythm_shown(showing) == "132 3 Picked"
-  }
-
-  choose(tab, "New song")
-  expect rhythm_shown(tab) == "90 4 Folk"
-  choose(tab, "Am F C G")
-  expect rhythm_shown(tab) == "132 3 Picked"
-}
-
-test "a songbook that was saved before songs had a rhythm still opens" {
-  tab = open_tab("/")
-  save_songbook(tab, "\{\"current\":{old_song},\"earlier\":[\{\"line\":\"D\"}]}")
-  expect tab.value("Chords") == "Am F C G" and rhythm_shown(tab) == "90 4 Folk"
-  expect earlier_songs(tab) == ["D"]
-}
-
 test "an example with a rhythm of her own is kept, as one with a capo is" {
   tab = open_tab("/")
   tab.click(each("3 beats", "Beats"))
   choose(tab, "Campfire")
   expect rhythm_shown(tab) == "90 4 Folk" and earlier_songs(tab) == [Example.walking.line]
-}
-
-test "only a tempo from 40 to 240 is taken" {
-  (typed, kept) = each(("40", 40), ("240", 240), ("39", 90), ("241", 90), ("", 90), ("99.5", 90))
-  tab = open_by_typing("C")
-  tab.type("Tempo", typed)
-  tab.press("enter")
-  expect tab.is_focused(css("#guitar")) and rhythm_shown(tab) == "{kept} 4 Folk"
-  expect tab.count(css(".toast")) == if kept == 90 { 1 } else { 0 }
-  tab.reload()
-  expect rhythm_shown(tab) == "{kept} 4 Folk"
 }
