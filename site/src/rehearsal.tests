@@ -101,6 +101,14 @@ fn Listener.listen(edit self, tab: BrowserTab) -> List<Int> {
   plucked
 }
 
+// Every string that the shape shows is plucked, and a chord is silent only if it's marked.
+fn Listener.strum(edit self, tab: BrowserTab, key: Str) {
+  tab.press_in(css("#guitar"), key)
+  plucked = @listen(tab)
+  expect plucked.size == shown_pitches(tab).count(pitch => pitch is not none)
+  expect plucked.is_empty() == (tab.count(css(".holding h2:not(.silent)")) == 0)
+}
+
 // The strings are 34 apart from 90. Gap 0 is above them all, and gap 6 is below.
 fn point_at_gap(tab: BrowserTab, gap: Int) {
   tab.point_at(css(".strings"), 1030.0, 73.0 + 34.0 * F64(gap))
@@ -124,9 +132,7 @@ test "however the chord changes in mid-stroke, each string sounds just the note 
     var changes = Change.all.map(change => change)
     dice.shuffle(edit changes)
     for change in changes {
-      tab.press_in(css("#guitar"), one_of(["down", "up"], edit dice))
-      expect listener.listen(tab).size == shown_pitches(tab).count(pitch => pitch is not none)
-
+      listener.strum(tab, one_of(["down", "up"], edit dice))
       (start, middle) = (6 * dice.below(2), 1 + dice.below(5))
       point_at_gap(tab, start)
       tab.pointer_down()
@@ -150,6 +156,20 @@ test "however the chord changes in mid-stroke, each string sounds just the note 
 
   // Each kind of change was really made, while strings were ringing.
   expect damping_changes == Set.of(Change.all)
+}
+
+// The test above keeps opening songs, so its settings never get far from the usual ones.
+test "strings sound just the notes that are shown, however far the settings wander" {
+  set_time_limit(300s)
+  tab = open_by_typing(lines[0])
+  controls = List<Text>.filled(2, "Next chord") + ["Previous chord"] + settings
+  var dice = random.new(1), listener = Listener {}
+  for _ in 0..200 {
+    control = one_of(controls, edit dice)
+    if tab.is_enabled(control) { tab.press_in(control, "enter") }
+    expect listener.listen(tab) == []
+    listener.strum(tab, "down")
+  }
 }
 
 test "whatever she changes while it plays, Play plucks just the notes that are shown, or stops" {

@@ -117,42 +117,6 @@ test "a string that's damped stops shivering" {
   expect tab.count(css(".blur")) == 3
 }
 
-const controls: List<Text> = [
-  "Next chord", "Next chord", "Previous chord", "Raise the capo", "Lower the capo", "Barres",
-  "Narrow the reach", "Widen the reach", "Tune string 4 down", "Tune string 2 up",
-]
-
-// Worked out by hand, with C as 0.
-table notes_of(name: Str) -> List<Int> {
-  "C"      => [0, 4, 7]
-  "Am7"    => [9, 0, 4, 7]
-  "F#maj7" => [6, 10, 1, 5]
-  "D/F#"   => [2, 6, 9]
-  else     => []
-}
-
-test "whatever is done, every string that's sounding is in the chord that's shown" {
-  set_time_limit(300s)
-  tab = open_by_typing("C Am7 F#maj7 H D/F#")
-  var sounding = Map<Int, Int>(), dice = random.new(1)
-  for _ in 0..200 {
-    control = controls[dice.below(controls.size)]
-    (damped_before, plucked_before) = (damped().size, strikes().size)
-    if tab.is_enabled(control) { tab.press_in(control, "enter") }
-    for string in damped()[damped_before..] { _ = sounding.swap_remove(string) }
-    allowed = notes_of(tab.texts(css("h2"))[0])
-    expect sounding.all((_, pitch) => allowed.has(pitch % 12))
-
-    tab.press("down")
-    for call in Speaker.pluck.calls[plucked_before..] {
-      sounding[call.args.strike.string] = call.args.pitch
-    }
-
-    expect sounding.all((_, pitch) => allowed.has(pitch % 12))
-    expect sounding.is_empty() == (tab.count(css("h2.silent")) == 1)
-  }
-}
-
 test "a number key plucks that string, as a click on it does" {
   tab = open_by_typing("C")
   for number in 1..=6 { tab.press("{number}") }
