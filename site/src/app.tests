@@ -92,6 +92,34 @@ test "a dash that's part of a name still means minor, or flat" {
   }
 }
 
+test "a change that's set off by a space is a name of its own, and a long dash isn't minor" {
+  tab = open_by_typing("Am7 b5 C7 (b9, b13) C– F–")
+  expect tab.texts(css(".chord strong")) == ["Am7", "b5", "C7", "(b9,", "b13)", "C", "F"]
+  expect tab.texts(css(".chord.silent strong")) == ["(b9,"]
+  captions = List.filled_by(7, _ => {
+    shown = caption(tab)
+    tab.press("space")
+    shown
+  })
+
+  expect captions[1] == "b5 B · F♯" and captions[4] == "b13) B · D♯ · F♯ · A · G♯ (without C♯)"
+  expect captions[5..] == ["C C · E · G", "F F · A · C"]
+}
+
+test "a name's brackets keep its spaces and signs from splitting it, even in a chain" {
+  tab = open_by_typing("E7(9-)-A7(9+)-D C7(5-, 9-)--F Cm(7+ 9)")
+  expect tab.texts(css(".chord strong")) == ["E7(9-)", "A7(9+)", "D", "C7(5-,9-)", "F", "Cm(7+9)"]
+  expect tab.count(css(".chord.silent")) == 0
+}
+
+test "a chord with no shape gets advice, which includes barres only if they're off" {
+  tab = open_by_typing("C13b9#9#11")
+  advice = "a wider reach, another tuning or a simpler chord."
+  expect caption(tab) == "C13b9#9#11 No shape was found, so it’s silent. Try {advice}"
+  tab.click("Barres")
+  expect caption(tab) == "C13b9#9#11 No shape was found, so it’s silent. Try barres, {advice}"
+}
+
 test "the place survives a line that shrinks, or is emptied" {
   tab = open_tab("/")
   tab.press("left")

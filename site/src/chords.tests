@@ -322,3 +322,18 @@ test "a sign after any number in brackets adds that one note, or else the name i
     expect plain.all(note => found.has(note) or (note == 7 and degree == 5))
   }
 }
+
+test "a later change replaces the plain note, but a plain note doesn't replace a change" {
+  expect spelled("C7(9,b9)") == "C E (G) B♭ D♭"
+  expect spelled("C7(b9,9)") == "C E (G) B♭ D♭ D"
+}
+
+test "brackets, signs and slashes can be mixed in one name" {
+  expect spelled("C7sus(4)") == "C F (G) B♭"
+  expect spelled("C6/9(11+)") == "C E (G) A D F♯"
+  expect spelled("C-7(5-)") == "C E♭ G♭ B♭"
+  expect spelled("Cø(9)") == "C E♭ G♭ B♭ D"
+  expect spelled("Cm(7+9)") == "C E♭ (G) B♭"  // Its sharp ninth is its third.
+  expect spelled("C7(9+)/E") == "C E (G) B♭ D♯" and parse("C7(9+)/E")?.bass == Note { letter: :e }
+  expect spelled(each("C(maj7+)", "C7(b9+)", "Cm(6/9)", "C7(9+5)")) == "not a chord"
+}

@@ -117,3 +117,15 @@ test "just the shapes that keep the rules are taken, and the song then has those
 
   expect 20 < taken < 280
 }
+
+test "a shape that breaks several rules gets the sentence for just one" {
+  (name, text, sentence) = each(
+    ("C7/G", "15 1 x x x x", "Fret 15 is too high, since the neck ends 14 frets above the nut."),
+    ("C7/G", "1xxxxx", "String 6 would play F, which isn’t in this chord."),
+    ("C7/G", "33xxxx", "A shape has to sound at least 3 strings."),
+    ("C7/G", "x32010", "No string would play B♭, which this chord needs."),
+    ("C7/G", "x35353", "The lowest note has to be this chord’s bass, G."),
+    ("F7", "131211", "That covers 3 frets, and your reach is 2."),
+  )
+  expect answer(name, text, setup: Setup { reach: 2, allows_barres: false }) == sentence
+}

@@ -1,4 +1,3 @@
-import random
 import test_tabs { BrowserTab, css, open_tab, wait }
 import ./browsing { open_by_typing }
 import ./ear { Ear, damped, heard, strikes }
