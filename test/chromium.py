@@ -1,13 +1,18 @@
 """Serves the built site on the loopback address, and drives Chromium through its debugging pipe."""
+import base64
 import contextlib
 import functools
 import http.server
 import json
 import os
+import pathlib
 import shutil
 import subprocess
 import tempfile
 import threading
+import time
+
+PLUCKS = pathlib.Path(__file__).with_name("plucks.js").read_text()
 
 
 def find_program():
@@ -48,6 +53,61 @@ class Browser:
                 raise RuntimeError("Chromium has stopped.")
             message += byte
         return json.loads(message)
+
+
+class Tab:
+    """A tab that's open at a song, with storage of its own. `script` runs before the page's."""
+
+    def __init__(self, browser, text, script="", **rhythm):
+        self.browser = browser
+        self.profile = browser.call("Target.createBrowserContext")
+        self.session = browser.call("Target.attachToTarget", flatten=True, **self.open_blank())["sessionId"]
+        song = base64.b64encode(json.dumps({"line": text, "rhythm": rhythm}).encode()).decode()
+        self.call("Page.enable")
+        self.call("Page.addScriptToEvaluateOnNewDocument", source=PLUCKS + script)
+        self.call("Page.navigate", url=f"{browser.address}#{song}")
+        self.until(f"document.querySelector('#chords')?.value === {json.dumps(text)}")
+        self.run("document.querySelector('#guitar').focus()")
+
+    def open_blank(self):
+        return self.browser.call("Target.createTarget", url="about:blank", **self.profile)
+
+    def call(self, method, **params):
+        return self.browser.call(method, self.session, **params)
+
+    def run(self, code):
+        reply = self.call("Runtime.evaluate", expression=code, awaitPromise=True, returnByValue=True, userGesture=True)
+        return reply["result"].get("value")
+
+    def until(self, condition):
+        while not self.run(condition):
+            time.sleep(0.02)
+
+    def press(self, key, code=None):
+        for kind in ["keyDown", "keyUp"]:
+            self.call("Input.dispatchKeyEvent", type=kind, key=key, code=code or key)
+
+    def click(self, label, then=""):
+        """Clicks a button, and gives the value of the code `then`, which runs in the same turn."""
+        is_it = f"button => (button.ariaLabel ?? button.textContent) === {json.dumps(label)}"
+        return self.run(f"[...document.querySelectorAll('button')].find({is_it}).click(); {then}")
+
+    def hide(self):
+        """Opens another tab in front of this one."""
+        self.open_blank()
+        self.until("document.hidden")
+
+    def plucks(self):
+        """Those that weren't dropped, each with its `time` by the sound's clock, and its `chord`."""
+        return self.run("heardPlucks()")
+
+    def strokes(self):
+        """The first pluck of each stroke."""
+        plucks = self.plucks()
+        return plucks[:1] + [pluck for last, pluck in zip(plucks, plucks[1:]) if pluck["time"] - last["time"] > 0.1]
+
+    def close(self):
+        self.browser.call("Target.disposeBrowserContext", **self.profile)
 
 
 @contextlib.contextmanager

@@ -4,7 +4,7 @@ import sys
 import unittest
 
 sys.dont_write_bytecode = True
-from recording import SILENCE, Page, peak, run_tests
+from recording import SILENCE, Recording, peak, run_tests
 
 
 class HiddenTab(unittest.TestCase):
@@ -12,13 +12,13 @@ class HiddenTab(unittest.TestCase):
         for pattern, count in [("beats", 16), ("folk", 32), ("picked", 6)]:
             heard = []
             for is_hidden in [False, True]:
-                page = Page("| N.C. C N.C. G |", tempo=240, pattern=pattern)
+                page = Recording("| N.C. C N.C. G |", tempo=240, pattern=pattern)
                 page.play(0)
                 if is_hidden:
                     page.run("recorder.hide()")
                 page.run("recorder.play(1.49)")
                 page.stop()
-                heard.append(page.plucks())
+                heard.append(page.pluck_times())
                 sound = page.finish()
                 self.assertEqual(peak(sound, 0, 0.3), 0)
                 self.assertLess(peak(sound, 0.65, 0.8), SILENCE)

@@ -20,19 +20,6 @@ function installRecorder({ rate, seconds, hasEcho, buffer }) {
     window[name] = (callback, delay) => schedule((...given) => isHidden || callback(...given), delay);
   }
 
-  // A pluck that's started late begins at once, and one that's stopped by then is never heard.
-  const plucks = new Map(), { start, stop } = AudioBufferSourceNode.prototype;
-  Object.assign(AudioBufferSourceNode.prototype, {
-    start(due) {
-      plucks.set(this, { start: Math.max(due, context.currentTime), stop: Infinity });
-      start.call(this, due);
-    },
-    stop(due) {
-      plucks.get(this).stop = Math.max(due, context.currentTime);
-      stop.call(this, due);
-    },
-  });
-
   function run() {
     if (rendering) resume();
     else rendering = context.startRendering();
@@ -54,10 +41,6 @@ function installRecorder({ rate, seconds, hasEcho, buffer }) {
     },
 
     hide() { isHidden = true; },
-
-    plucks() {
-      return [...plucks.values()].filter(pluck => pluck.start < pluck.stop).map(pluck => pluck.start);
-    },
 
     async finish() {
       run();

@@ -1,5 +1,4 @@
 """Opens the built page in Chromium with recorder.js, and measures the sound that it makes."""
-import base64
 import cmath
 import json
 import math
@@ -20,35 +19,12 @@ RECORDER = pathlib.Path(__file__).with_name("recorder.js").read_text()
 browser = None
 
 
-class Page:
-    """A tab that's open at a line of chords. The H in these lines is a name that can't be read."""
+class Recording(chromium.Tab):
+    """A tab that plays into a recording. The H in these tests' songs is a name that can't be read."""
 
-    def __init__(self, line, has_echo=False, buffer=None, **rhythm):
-        self.profile = browser.call("Target.createBrowserContext")
-        tab = browser.call("Target.createTarget", url="about:blank", **self.profile)
-        self.session = browser.call("Target.attachToTarget", flatten=True, **tab)["sessionId"]
+    def __init__(self, text, has_echo=False, buffer=None, **rhythm):
         options = json.dumps({"rate": RATE, "seconds": SECONDS, "hasEcho": has_echo, "buffer": buffer})
-        song = base64.b64encode(json.dumps({"line": line, "rhythm": rhythm}).encode()).decode()
-        self.call("Page.enable")
-        self.call("Page.addScriptToEvaluateOnNewDocument", source=f"{RECORDER}installRecorder({options})")
-        self.call("Page.navigate", url=f"{browser.address}#{song}")
-        self.until(f"document.querySelector('#chords')?.value === {json.dumps(line)}")
-        self.run("document.querySelector('#guitar').focus()")
-
-    def call(self, method, **params):
-        return browser.call(method, self.session, **params)
-
-    def run(self, code):
-        reply = self.call("Runtime.evaluate", expression=code, awaitPromise=True, returnByValue=True)
-        return reply["result"].get("value")
-
-    def until(self, condition):
-        while not self.run(condition):
-            time.sleep(0.02)
-
-    def press(self, key, code=None):
-        for kind in ["keyDown", "keyUp"]:
-            self.call("Input.dispatchKeyEvent", type=kind, key=key, code=code or key)
+        super().__init__(browser, text, f"{RECORDER}installRecorder({options})", **rhythm)
 
     def strum(self):
         """Plucks one string now, and the others 18 ms apart."""
@@ -81,18 +57,15 @@ class Page:
     def stop(self):
         self.press("p", "KeyP")
 
-    def plucks(self):
+    def pluck_times(self):
         """When each pluck begins, in milliseconds from the first."""
-        times = sorted(self.run("recorder.plucks()"))
+        times = sorted(pluck["time"] for pluck in self.plucks())
         return [round(1000 * (time - times[0]), 3) for time in times]
 
     def finish(self):
         samples = self.run("recorder.finish()")
         self.close()
         return samples
-
-    def close(self):
-        browser.call("Target.disposeBrowserContext", **self.profile)
 
 
 def peak(sound, start=0, end=SECONDS):

@@ -4,19 +4,19 @@ import sys
 import unittest
 
 sys.dont_write_bytecode = True
-from recording import Page, run_tests
+from recording import Recording, run_tests
 
 BUFFERS = [0.024, 0.08, 0.16]
 
 
 def first_plucks(buffer, pattern, seconds_to_change=None):
     """Those of the first second and a bit. The change is of a reach that none of the shapes needs."""
-    page = Page("| C G N.C. Am Em |", buffer=buffer, tempo=240, pattern=pattern)
+    page = Recording("| C G N.C. Am Em |", buffer=buffer, tempo=240, pattern=pattern)
     page.play(seconds_to_change or 0)
     if seconds_to_change:
-        page.run("document.querySelector('[aria-label=\"Widen the reach\"]').click()")
+        page.click("Widen the reach")
     page.run(f"recorder.play({1.3 - (seconds_to_change or 0)})")
-    plucks = [time for time in page.plucks() if time < 1200]
+    plucks = [time for time in page.pluck_times() if time < 1200]
     page.close()
     return plucks
 
@@ -36,19 +36,19 @@ class SlowOutput(unittest.TestCase):
 
     def test_no_pluck_begins_after_she_stops(self):
         for buffer in BUFFERS:
-            page = Page("| C G Am Em |", buffer=buffer, tempo=240)
+            page = Recording("| C G Am Em |", buffer=buffer, tempo=240)
             page.play(0.6)
             page.stop()
             stopped = page.run("new AudioContext().currentTime")
             page.run("recorder.play(0.4)")
-            self.assertTrue(stopped - 0.15 < max(page.run("recorder.plucks()")) < stopped, buffer)
+            self.assertTrue(stopped - 0.15 < max(pluck["time"] for pluck in page.plucks()) < stopped, buffer)
             page.close()
 
     def test_ordinary_output_is_planned_a_twentieth_of_a_second_ahead(self):
         for buffer in [None, 0.01, 0.025]:
-            page = Page("C", buffer=buffer)
+            page = Recording("C", buffer=buffer)
             page.play(0)
-            self.assertEqual(min(page.run("recorder.plucks()")), 0.05)
+            self.assertEqual(min(pluck["time"] for pluck in page.plucks()), 0.05)
             page.close()
 
 

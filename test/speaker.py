@@ -5,25 +5,25 @@ import sys
 import unittest
 
 sys.dont_write_bytecode = True
-from recording import A2, AUDIBLE, C3, E3, G3, SILENCE, Page, notes_in, peak, run_tests
+from recording import A2, AUDIBLE, C3, E3, G3, SILENCE, Recording, notes_in, peak, run_tests
 
 
 class Speaker(unittest.TestCase):
     def test_a_chord_with_no_shape_makes_no_sound(self):
-        page = Page("C13b9#9#11")
+        page = Recording("C13b9#9#11")
         page.strum()
         page.drag()
         self.assertEqual(peak(page.finish()), 0)
 
     def test_a_mouse_whose_release_was_missed_doesnt_strum_as_it_passes(self):
-        page = Page("E")
+        page = Recording("E")
         page.mouse("mousePressed", 40)
         page.mouse("mouseMoved", 277, button="none")
         self.assertEqual(peak(page.finish()), 0)
 
     def test_however_a_stroke_began_only_a_held_button_strums(self):
         for start, moves in itertools.product([40, 310], [[], [5], [5, -5]]):
-            page = Page("E")
+            page = Recording("E")
             page.mouse("mousePressed", start)
             for move in moves:
                 page.mouse("mouseMoved", start + move)
@@ -37,7 +37,7 @@ class Speaker(unittest.TestCase):
 
     def test_damped_strings_fall_silent_however_often_they_were_plucked(self):
         for strums in [1, 3]:
-            page = Page("E H")
+            page = Recording("E H")
             for _ in range(strums):
                 page.strum()
                 page.wait(0.6 / strums)
@@ -47,7 +47,7 @@ class Speaker(unittest.TestCase):
             self.assertLess(peak(sound, 0.7), SILENCE)
 
     def test_the_echo_ends_about_a_second_later(self):
-        page = Page("E H", has_echo=True)
+        page = Recording("E H", has_echo=True)
         page.strum()
         page.wait(0.6)
         page.step_to("H")
@@ -56,7 +56,7 @@ class Speaker(unittest.TestCase):
         self.assertLess(peak(sound, 1.7), SILENCE)
 
     def test_only_shared_notes_ring_on_and_a_damped_string_can_be_plucked_again(self):
-        page = Page("C Am")
+        page = Recording("C Am")
         page.strum()
         page.wait(0.6)
         page.step_to("Am")
@@ -66,7 +66,7 @@ class Speaker(unittest.TestCase):
         self.assertEqual([notes_in(sound, at) for at in [0.1, 0.7, 1.3]], [[C3, E3, G3], [E3], [A2, E3]])
 
     def test_a_delayed_pluck_waits_its_turn(self):
-        page = Page("D")
+        page = Recording("D")
         page.drag()
         sound = page.finish()
         self.assertEqual(peak(sound, 0, 0.032), 0)
@@ -74,7 +74,7 @@ class Speaker(unittest.TestCase):
 
     def test_a_delayed_pluck_is_dropped_if_the_chord_changes_first(self):
         for drags in [1, 2]:
-            page = Page("D H", has_echo=True)
+            page = Recording("D H", has_echo=True)
             for _ in range(drags):
                 page.drag()
             page.wait(0.028)
@@ -82,13 +82,13 @@ class Speaker(unittest.TestCase):
             self.assertEqual(peak(page.finish()), 0)
 
     def test_a_delayed_pluck_is_kept_if_the_next_chord_shares_its_note(self):
-        page = Page("C Am")
+        page = Recording("C Am")
         page.drag()
         page.step_to("Am")
         self.assertEqual(notes_in(page.finish(), 0.1), [E3])
 
     def test_a_ringing_string_is_damped_at_once_while_its_next_pluck_is_waiting(self):
-        page = Page("E H")
+        page = Recording("E H")
         page.strum()
         page.wait(0.6)
         page.strum()
@@ -100,7 +100,7 @@ class Speaker(unittest.TestCase):
 
 class Play(unittest.TestCase):
     def test_a_chord_is_heard_from_the_start_of_its_step_to_the_end(self):
-        page = Page("| E N.C. H G |", tempo=120, pattern="beats")
+        page = Recording("| E N.C. H G |", tempo=120, pattern="beats")
         page.play(1.7)
         page.stop()
         sound = page.finish()
@@ -111,13 +111,13 @@ class Play(unittest.TestCase):
 
     def test_no_pluck_begins_after_she_stops(self):
         for pattern, seconds, notes in [("picked", 0.27, [C3]), ("beats", 0.052, [C3]), ("beats", 0.02, [])]:
-            page = Page("C", tempo=120, pattern=pattern)
+            page = Recording("C", tempo=120, pattern=pattern)
             page.play(seconds)
             page.stop()
             self.assertEqual(notes_in(page.finish(), 0.4), notes)
 
     def test_the_strings_ring_out_though_their_next_stroke_was_planned(self):
-        page = Page("C", tempo=120, pattern="beats")
+        page = Recording("C", tempo=120, pattern="beats")
         page.play(0.52)
         page.stop()
         sound = page.finish()
@@ -125,19 +125,19 @@ class Play(unittest.TestCase):
         self.assertLess(peak(sound, 0.55), peak(sound, 0.4, 0.55))
 
     def test_stopping_drops_the_plucks_of_steps_that_the_hand_has_already_left(self):
-        page = Page(f"| {'C Am ' * 50}|", has_echo=True, tempo=240)
+        page = Recording(f"| {'C Am ' * 50}|", has_echo=True, tempo=240)
         page.play(0.03)
         page.stop()
         self.assertEqual(peak(page.finish()), 0)
 
     def test_a_step_drops_the_planned_stroke_even_of_a_note_that_it_shares(self):
-        page = Page("C Am", tempo=40, pattern="picked")
+        page = Recording("C Am", tempo=40, pattern="picked")
         page.play(0.77)
         page.step_to("Am")
         self.assertEqual(notes_in(page.finish(), 0.95), [A2])
 
     def test_her_own_pluck_sounds_just_before_one_of_plays_and_outlasts_a_stop(self):
-        page = Page("C", tempo=120, pattern="picked")
+        page = Recording("C", tempo=120, pattern="picked")
         page.play(0.27)
         page.press("4", "Digit4")
         page.stop()
