@@ -51,7 +51,7 @@ test "a pin that isn't among the 24 comes first, but not while it's set aside" {
   expect not offered(tab).has("x 7 6 7 8 x") and tab.is_visible("Unpin")
 }
 
-test "the shapes don't come back by themselves, after another tab has emptied the line" {
+test "the shapes don't come back by themselves, after another tab has emptied the song" {
   tab = open_by_typing("Am")
   other = open_tab("/")
   tab.click("Other shapes")
@@ -63,8 +63,8 @@ test "the shapes don't come back by themselves, after another tab has emptied th
 test "the shapes stay open just as long as their chord does" {
   tab = open_by_typing("Am")
   tab.click("Other shapes")
-  (line, by_link) = (each("", "H", "G", "C13b9#9#11", "Am G"), each(true, false))
-  for shown in [line, "Am"] {
+  (text, by_link) = (each("", "H", "G", "C13b9#9#11", "Am G"), each(true, false))
+  for shown in [text, "Am"] {
     song = "\{\"line\":\"{shown}\"}"
     if by_link {
       tab.visit(link_holding(song))
@@ -72,7 +72,7 @@ test "the shapes stay open just as long as their chord does" {
       save_songbook(tab, "\{\"current\":{song}}")
     }
 
-    expect tab.texts(css("dialog h2")).join("") == if line == "Am G" { "Shapes for Am" } else { "" }
+    expect tab.texts(css("dialog h2")).join("") == if text == "Am G" { "Shapes for Am" } else { "" }
   }
 }
 

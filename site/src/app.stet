@@ -57,8 +57,8 @@ view ChordField() {
       id="chords"
       aria-label="Chords"
       key={session.edition}
-      value={session.song.line}
-      on.input={session.set_line(value)}
+      value={session.text}
+      on.input={session.set_text(value)}
       on.keydown.escape={Window.focus("guitar")}
       placeholder="Type your chords here…"
       autocomplete="off"

@@ -74,7 +74,7 @@ test "chords with dashes between them get the same cards and shapes as with spac
 }
 
 test "a dash that's part of a name still means minor, or flat" {
-  (line, expected) = each(
+  (text, expected) = each(
     ("C-7--F7", "C-7 C · E♭|F7 F · A ·"),
     ("C7(-9)--F", "C7(-9) C · E · B♭ · D♭ (without G)|F F · A ·"),
     ("C- F- G7", "C- C · E♭|F- F · A♭|G7 G · B ·"),
@@ -82,7 +82,7 @@ test "a dash that's part of a name still means minor, or flat" {
     ("D-7-G7-C", "D-7 D · F ·|G7 G · B ·|C C · E ·"),
   )
   tab = open_tab("/")
-  tab.type("Chords", line)
+  tab.type("Chords", text)
   tab.press("escape")
   beginnings = expected.split('|').list()
   expect tab.count(css(".chord")) == beginnings.size
@@ -120,7 +120,7 @@ test "a chord with no shape gets advice, which includes barres only if they're o
   expect caption(tab) == "C13b9#9#11 No shape was found, so it’s silent. Try barres, {advice}"
 }
 
-test "the place survives a line that shrinks, or is emptied" {
+test "the place survives a song that shrinks, or is emptied" {
   tab = open_tab("/")
   tab.press("left")
   tab.type("Chords", "")
@@ -194,7 +194,7 @@ test "however long the song, the guitar, the lyrics and Play fit a laptop's scre
   verse = "[A verse with a long name]\nAm F | C G x2\n{"> {"la ".repeat(30)}\n".repeat(5)}"
   tab = open_tab("/")
   tab.resize(width, height)
-  save_songbook(tab, json.encode(Songbook { current: Song { line: verse.repeat(40) } }))
+  save_songbook(tab, json.encode(Songbook { current: Song { text: verse.repeat(40) } }))
   tab.press("left")
   wait(2s)
   expect not tab.overflows_horizontally(css("html"))

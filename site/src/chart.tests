@@ -118,7 +118,8 @@ fn steps_under(page: [Typed], row: Int, own_words: [Text] = []) -> List<Text> {
   steps
 }
 
-// A plain model, from the ticket's words, which writes the whole song out.
+// A plain model of README.md's rules for sections, repeats and lyrics, which writes the whole song
+// out.
 fn written_out(page: [Typed]) -> List<Text> {
   var steps = steps_under(page, -1).map(step => "top 0: {step}")
   for row, typed in page {

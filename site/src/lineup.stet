@@ -1,4 +1,4 @@
-// Chooses the shapes for a line in which some chords have none. The hand passes over those, from
+// Chooses the shapes for a song in which some chords have none. The hand passes over those, from
 // the shape before to the shape after.
 import ./comfort { movement }
 import ./route { cost_from, is_route }

@@ -10,8 +10,8 @@ import ./speaker { Speaker }
 with test_tabs, Speaker = Ear {}
 
 // The strings' shiver is slow to simulate, so there are few frames.
-fn open_at_120(line: Str, pattern: Pattern = :folk) -> BrowserTab {
-  tab = open_by_link(Song { line, rhythm: Rhythm { tempo: 120, pattern } })
+fn open_at_120(text: Str, pattern: Pattern = :folk) -> BrowserTab {
+  tab = open_by_link(Song { text, rhythm: Rhythm { tempo: 120, pattern } })
   tab.set_frame_rate(1)
   tab
 }
@@ -80,9 +80,9 @@ test "P is only a letter while she's typing, and nothing plays a song with no st
 }
 
 test "Picked goes round the sounding strings" {
-  (line, expected) =
+  (text, expected) =
     each(("| C D |", "C3 E3 G3 C4 D3 A3 D4 F♯4 C3"), ("C", "C3 E3 G3 C4 E4 C3 E3 G3 C3"))
-  tab = open_at_120(line, :picked)
+  tab = open_at_120(text, :picked)
   tab.press("p")
   listen(2.1s)
   names = expected.words().list()
@@ -160,7 +160,7 @@ test "changing the text or the beats stops it, and so does opening or starting a
   listen(600ms)
   tab.press_in("4 beats", "enter")
   expect tab.is_visible("Stop")
-  same = Song { line: "C G", rhythm: Rhythm { tempo: 120 } }
+  same = Song { text: "C G", rhythm: Rhythm { tempo: 120 } }
   match each("letter", "beats", "Campfire", "New song", "link", "tab's text", "tab's beats") {
     "letter" => tab.press_in("Chords", "m")
     "beats" => tab.press_in("3 beats", "enter")

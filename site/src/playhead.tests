@@ -64,8 +64,8 @@ test "Harbor comes round at 28, and its chorus loops for a day without drifting"
 type Bar = List<Bool> where 1 <= it.size <= 13
 type Bars = List<Bar> where 1 <= it.size <= 4
 
-// A plain model, from the ticket's words. It goes through each bar in parts so small that every
-// name and half beat begins on one.
+// A plain model of README.md's rules for bars and patterns. It goes through each bar in parts so
+// small that every name and half beat begins on one.
 fn modeled(bars: [Bar], rhythm: Rhythm) -> List<(Text, Stroke, F64)> {
   var heard = List<(Text, Stroke, F64)>(), name = "", plucks = 0
   for bar, slots in bars {

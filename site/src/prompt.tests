@@ -87,7 +87,7 @@ test "a replay's words show even if they're the only ones in the song" {
 
 test "four lines of lyrics under one line of chords all show, on a laptop or a phone" {
   words = "I left a lantern on the landing for you, my dear"
-  tab = open_by_link(Song { line: "C x4{"\n> {words}".repeat(4)}" })
+  tab = open_by_link(Song { text: "C x4{"\n> {words}".repeat(4)}" })
   (width, height) = each((1280, 620), (360, 640))
   tab.resize(width, height)
   expect tab.texts(css(".lyrics p")) == [words; 4]
@@ -126,7 +126,7 @@ fn expect_two_lines_in_sight(tab: BrowserTab, width: Int) {
 
 test "two lines of words are in sight on a phone, a tablet or a laptop, and the strings stay put" {
   set_time_limit(120s)
-  tab = open_by_link(Song { line: two_lines })
+  tab = open_by_link(Song { text: two_lines })
   for width in [320, 390, 701, 768, 820, 1024, 1366] {
     tab.resize(width, 900)
     expect_two_lines_in_sight(tab, width)
@@ -141,8 +141,8 @@ test "two lines of words are in sight on a phone, a tablet or a laptop, and the 
 test "they're in sight at any width from 320, whatever is said beside them" {
   set_time_limit(300s)
   heading = each("", "[The verse that comes before the last chorus but one] x2")
-  line = two_lines.replace("[Verse]", heading).replace("Em C D", "F#m7b5/C C D x2")
-  tab = open_by_link(Song { line })
+  text = two_lines.replace("[Verse]", heading).replace("Em C D", "F#m7b5/C C D x2")
+  tab = open_by_link(Song { text })
 
   // The words have the least room just after the layout changes, which is at a round width.
   for width in List<Int>.filled_by(40, at => 320 + 20 * at) + [1200, 1280, 1920, 2560] {

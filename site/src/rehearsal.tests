@@ -22,7 +22,7 @@ table notes_of(name: Str) -> List<Int> {
   else          => []
 }
 
-const lines: List<Text> = ["C Am7 F#maj7 H D/F#", "G7 Cm", "D7 Em C13b9#9#11 G", "Dsus4", ""]
+const texts: List<Text> = ["C Am7 F#maj7 H D/F#", "G7 Cm", "D7 Em C13b9#9#11 G", "Dsus4", ""]
 
 const settings: List<Text> = [
   "Raise the capo", "Lower the capo", "Barres", "Narrow the reach", "Widen the reach",
@@ -36,15 +36,15 @@ fn one_of(choices: [Text], edit dice: random.Rng) -> Text { choices[dice.below(c
 
 // These use only the keyboard, so that the pointer can be in the middle of a stroke.
 fn make(change: Change, tab: BrowserTab, edit dice: random.Rng) {
-  line = one_of(lines, edit dice)
-  song = "\{\"line\":\"{line}\",\"setup\":\{\"capo\":{dice.below(4)}}}"
+  text = one_of(texts, edit dice)
+  song = "\{\"line\":\"{text}\",\"setup\":\{\"capo\":{dice.below(4)}}}"
   match change {
     :step => tab.press_in(css("#guitar"), one_of(["space", "right", "left", "home"], edit dice))
     :setting => {
       control = one_of(settings, edit dice)
       if tab.is_enabled(control) { tab.press_in(control, "enter") }
     }
-    :typing => tab.type("Chords", line)
+    :typing => tab.type("Chords", text)
     :pin => if tab.is_enabled("Other shapes") {
       tab.press_in("Other shapes", "enter")
       choice = if tab.is_visible("Unpin") {
@@ -125,7 +125,7 @@ fn Listener.drag(edit self, tab: BrowserTab, from: Int, to: Int) {
 
 test "however the chord changes in mid-stroke, each string sounds just the note that's shown" {
   set_time_limit(480s)
-  tab = open_by_typing(lines[0])
+  tab = open_by_typing(texts[0])
   tab.set_frame_rate(4)
   var dice = random.new(each(1, 2)), listener = Listener {}, damping_changes = Set<Change>()
   for _ in 0..6 {
@@ -150,7 +150,7 @@ test "however the chord changes in mid-stroke, each string sounds just the note 
       expect listener.listen(tab) == []
 
       // The next change needs strings that can ring.
-      if change == :new_song { tab.type("Chords", lines[0]) }
+      if change == :new_song { tab.type("Chords", texts[0]) }
     }
   }
 
@@ -161,7 +161,7 @@ test "however the chord changes in mid-stroke, each string sounds just the note 
 // The test above keeps opening songs, so its settings never get far from the usual ones.
 test "strings sound just the notes that are shown, however far the settings wander" {
   set_time_limit(300s)
-  tab = open_by_typing(lines[0])
+  tab = open_by_typing(texts[0])
   controls = List<Text>.filled(2, "Next chord") + ["Previous chord"] + settings
   var dice = random.new(1), listener = Listener {}
   for _ in 0..200 {
@@ -174,7 +174,7 @@ test "strings sound just the notes that are shown, however far the settings wand
 
 test "whatever she changes while it plays, Play plucks just the notes that are shown, or stops" {
   set_time_limit(480s)
-  tab = open_by_typing(lines[0])
+  tab = open_by_typing(texts[0])
   tab.set_frame_rate(1)
   var dice = random.new(each(1, 2)), listener = Listener {}, planned = 0
   for _ in 0..2 {

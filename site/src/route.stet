@@ -1,4 +1,4 @@
-// Chooses one shape for each chord, so that the whole line is as easy as it can be. Choosing chord
+// Chooses one shape for each chord, so that the whole song is as easy as it can be. Choosing chord
 // by chord wouldn't do, since the easiest shape now may leave the hand far from the next.
 import ./comfort { movement }
 import ./search { Candidate }
@@ -48,7 +48,7 @@ pub fn easiest(chords: [List<Candidate>]) -> List<Int> {
   route
 }
 
-// The best way to finish the line from one shape: what that costs, and which shape comes next.
+// The best way to finish the song from one shape: what that costs, and which shape comes next.
 data Plan { cost: Int, next: Int = 0 }
 
 // Makes a plan for each candidate of each chord.
@@ -95,7 +95,7 @@ fn least(costs: [Int]) -> Int {
   best
 }
 
-// The rest is the proof, by induction from the end of the line.
+// The rest is the proof, by induction from the end of the song.
 
 spec fn is_best(plan: Plan, here: Candidate, following: [Candidate], their_plans: [Plan]) -> Bool {
   following.size == their_plans.size

@@ -25,7 +25,7 @@ pub live earlier_songs = @book.value.earlier
 pub live setup = @song.setup
 pub live rhythm = @song.rhythm
 pub live pins = @song.pins
-pub live text = @song.line
+pub live text = @song.text
 pub live chart = chart.read(@text)
 live names = @chart.names()
 
@@ -41,14 +41,14 @@ pub live shape = @step?.shape
 // What each string would sound if it were struck now.
 pub live pitches = all_strings.map(string => @step?.pitches[string])
 
-pub fn set_line(line: Str) {
+pub fn set_text(edited: Str) {
   player.stop()
-  @searched = @searched.updated(chart.read(line).names(), @setup, @pins)
-  @typed = line
+  @searched = @searched.updated(chart.read(edited).names(), @setup, @pins)
+  @typed = edited
 
-  // The line mustn't go into a song that another tab has only just opened.
+  // The text mustn't go into a song that another tab has only just opened.
   seen = @book.value.openings
-  @book.change(it => if it.openings == seen { it.current.line = line })
+  @book.change(it => if it.openings == seen { it.current.text = edited })
 
   // If the song has shrunk, the place mustn't jump ahead when it grows again.
   @cursor = @place

@@ -14,15 +14,15 @@ import ./shapes { Shape }
 // For a chord's name, the tab of the shape that the player has chosen for it.
 pub type Pins = Map<Text, Text>
 
-// `line` is all of the text. It was saved under that name when a song had only one.
 pub data Song {
-  line: Text,
+  text: Text,
   setup: Setup = Setup {},
   pins: Pins = Map(),
   rhythm: Rhythm = Rhythm {},
 }
 
-pub Song is Json
+// Saved songs and links have kept the key from when a song was just one line.
+pub Song is Json { text as "line" }
 
 // A step has no chord if its name can't be read. Without a shape it's silent. `pitches` has what
 // each string would sound.
@@ -88,7 +88,7 @@ spec fn is_way_to_play(names: [Text], way: [Candidate?], setup: Setup, pins: Pin
     and every at in 0..names.size { may_choose(names[at], way[at], setup, pins) }
 }
 
-// The steps have the shapes of `way`, and no other way to play the line takes less effort and
+// The steps have the shapes of `way`, and no other way to play the song takes less effort and
 // movement.
 spec fn is_easiest(
   steps: [Step],

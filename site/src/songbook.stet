@@ -5,7 +5,7 @@ import ./setup { Setup }
 import ./song { Song }
 import ./tunings { NamedTuning }
 
-pub table Example | title: Str      | line: Str                                | tuning: NamedTuning {
+pub table Example | title: Str      | text: Str                                | tuning: NamedTuning {
   walking         | "Walking down"  | "C G/B Am Em F C/G Dm7 G7"               | :standard
   campfire        | "Campfire"      | "G D Em C G Dsus4 D G"                   | :standard
   lounge          | "Late set"      | "Dm9 G13 Cmaj9 A7#5 Fm7 Bb7 Ebmaj7 G7b9" | :standard
@@ -37,7 +37,7 @@ const lantern_light = """
 
 // An example sets up the guitar, and leaves the reach and the barres as the player has them.
 pub fn Example.song(self, hand: Setup = Setup {}) -> Song {
-  Song { line: @line, setup: Setup { ..hand, tuning: @tuning.pitches, capo: 0 } }
+  Song { text: @text, setup: Setup { ..hand, tuning: @tuning.pitches, capo: 0 } }
 }
 
 // `earlier` has the latest first. `openings` counts the songs that have been opened or started, by
@@ -52,8 +52,8 @@ pub Songbook is Json
 
 // It has some text, and isn't just one of the examples.
 spec fn is_own_work(song: Song) -> Bool {
-  not song.line.is_blank() and every example in Example.all {
-    song.line != example.line
+  not song.text.is_blank() and every example in Example.all {
+    song.text != example.text
       or song.setup.tuning != example.tuning.pitches
       or song.setup.capo != 0
       or song.pins.size > 0
@@ -77,13 +77,13 @@ pub fn Songbook.open(edit self, song: Song) {
   leaving = replace(edit @current, song)
   @earlier.retain(other => other != song and other != leaving)
   is_example = Example.all.any(example => example.song(hand: leaving.setup) == leaving)
-  if leaving != song and not is_example and not leaving.line.is_blank() {
+  if leaving != song and not is_example and not leaving.text.is_blank() {
     @earlier.insert(0, leaving)
   }
 }
 
 pub fn Songbook.start_new(edit self) {
-  claim @current.line == "" and @current.pins.size == 0
+  claim @current.text == "" and @current.pins.size == 0
   claim @current.rhythm == Rhythm { tempo: 90, beats: 4, pattern: :folk }
   claim @current.setup == Setup { ..old @current.setup, capo: 0 }
   claim @openings != old @openings
@@ -99,5 +99,5 @@ pub fn Songbook.start_new(edit self) {
     if is_own_work(kept) { @earlier.has(kept) }
   }
 
-  @open(Song { line: "", setup: Setup { ..@current.setup, capo: 0 } })
+  @open(Song { text: "", setup: Setup { ..@current.setup, capo: 0 } })
 }

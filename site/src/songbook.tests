@@ -1,11 +1,11 @@
-fn earlier_after(lines: Str) -> Text {
+fn earlier_after(texts: Str) -> Text {
   var book = Songbook {}
-  for line in lines.split(',') {
-    book.open(Song { line })
-    expect book.current.line == line
+  for text in texts.split(',') {
+    book.open(Song { text })
+    expect book.current.text == text
   }
 
-  book.earlier.map(song => song.line).join(",")
+  book.earlier.map(song => song.text).join(",")
 }
 
 test "all the songs that were left are kept, with the latest first" {

@@ -29,7 +29,7 @@ pub view Toolbar() {
       }
       if not session.earlier_songs.is_empty() { <hr/> <p class="muted">"Your earlier songs"</p> }
       for at, song in session.earlier_songs key at {
-        <SongItem title={chart.title_of(song.line) else song.line} song={song}/>
+        <SongItem title={chart.title_of(song.text) else song.text} song={song}/>
       }
     </menus.Menu>
     <button class="ghost" aria-label="Copy link" on.click={links.copy_link()}>

@@ -17,7 +17,7 @@ test "every example can be played, and the song that it replaced can be had back
   tab.click("Raise the capo")
   for example in Example.all {
     choose(tab, example.title)
-    expect tab.value("Chords") == example.line and tab.count(css(".chord.silent")) == 0
+    expect tab.value("Chords") == example.text and tab.count(css(".chord.silent")) == 0
     expect tab.is_visible("Tuning: {example.tuning.title}")
   }
 
@@ -39,7 +39,7 @@ test "her song outlasts an evening of trying the examples with a capo" {
     for at in 0..Example.all.size {
       // By its place, since one that she has changed may be listed under the same title.
       choose(tab, css("[role=menuitem]:nth-of-type({at + 2})"))
-      expect tab.value("Chords") == Example.all[at].line
+      expect tab.value("Chords") == Example.all[at].text
       for _ in 0..capo { tab.click("Raise the capo") }
     }
   }
@@ -74,7 +74,7 @@ test "every example is fitted to her hand, which doesn't make it a song of her o
   save_songbook(tab, "\{\"current\":\{\"line\":\"Am\",\"setup\":{setup}}}")
   for example in Example.all {
     choose_by_keys(tab, example.title)
-    expect tab.value("Chords") == example.line and tab.texts(css(".capo output")) == ["None"]
+    expect tab.value("Chords") == example.text and tab.texts(css(".capo output")) == ["None"]
     expect tab.texts(css(".reach output")) == [reach.with_noun("fret", "frets")]
     expect tab.is_checked("Barres") == barres
   }
@@ -119,7 +119,7 @@ test "she starts a second song, and the first keeps its tuning, capo and pin"
   expect earlier_songs(tab) == ["Am D"]
 }
 
-test "New song comes first, and lists neither an untouched example nor a blank line" {
+test "New song comes first, and lists neither an untouched example nor a blank song" {
   tab = open_tab("/")
   for _ in 0..2 { choose(tab, "New song") }
   expect tab.value("Chords") == "" and tab.is_focused("Chords") and earlier_songs(tab) == []
@@ -130,33 +130,33 @@ test "New song comes first, and lists neither an untouched example nor a blank l
 
 test "New song keeps all of any song of her own, and carries over just the tuning and the hand" {
   set_time_limit(120s)
-  line = Example.campfire.line
+  text = Example.campfire.text
   var pins = Map<Text, Text>()
   pins["G"] = "3 5 5 4 3 3"
   odd_setup = Setup { tuning: [36, 45, 50, 55, 59, 65], capo: 9, reach: 6, allows_barres: false }
   (left, is_her_own) = each(
-    (Song { line: "G Am", setup: odd_setup, pins }, true),
-    (Song { line: "no chords yet" }, true),
-    (Song { line, setup: Setup { tuning: odd_setup.tuning } }, true),
-    (Song { line, setup: Setup { capo: 1 } }, true),
-    (Song { line, pins }, true),
-    (Song { line, setup: Setup { reach: 2, allows_barres: false } }, false),
-    (Song { line: " ", setup: odd_setup, pins }, false),
+    (Song { text: "G Am", setup: odd_setup, pins }, true),
+    (Song { text: "no chords yet" }, true),
+    (Song { text, setup: Setup { tuning: odd_setup.tuning } }, true),
+    (Song { text, setup: Setup { capo: 1 } }, true),
+    (Song { text, pins }, true),
+    (Song { text, setup: Setup { reach: 2, allows_barres: false } }, false),
+    (Song { text: " ", setup: odd_setup, pins }, false),
   )
-  older: List<Song> = [Song { line: "G", setup: odd_setup, pins }, Song { line: "Em" }]
+  older: List<Song> = [Song { text: "G", setup: odd_setup, pins }, Song { text: "Em" }]
   tab = open_tab("/")
   save_songbook(tab, json.encode(Songbook { current: left, earlier: older }))
   choose_by_keys(tab, "New song")
   tab.type("Chords", "D A")
 
   expect json.try_decode<Songbook>(saved_songbook(tab) else "") == Songbook {
-    current: Song { line: "D A", setup: Setup { ..left.setup, capo: 0 } },
+    current: Song { text: "D A", setup: Setup { ..left.setup, capo: 0 } },
     earlier: if is_her_own { [left] + older } else { older },
     openings: 1,
   }
 }
 
-test "whichever key chooses New song, the next key is the first of her line" {
+test "whichever key chooses New song, the next key is the first of her song" {
   tab = open_by_typing("Am F C")
   tab.press("space")
   tab.press_in("Songs", "enter")
@@ -188,5 +188,5 @@ test "an example with a rhythm of her own is kept, as one with a capo is" {
   tab = open_tab("/")
   tab.click(each("3 beats", "Beats"))
   choose(tab, "Campfire")
-  expect rhythm_shown(tab) == "90 4 Folk" and earlier_songs(tab) == [Example.walking.line]
+  expect rhythm_shown(tab) == "90 4 Folk" and earlier_songs(tab) == [Example.walking.text]
 }

@@ -13,21 +13,21 @@ fn open_in_chromium() -> BrowserTab {
   tab
 }
 
-fn write_song(tab: BrowserTab, line: Str) {
+fn write_song(tab: BrowserTab, text: Str) {
   choose(tab, "New song")
-  tab.type("Chords", line)
+  tab.type("Chords", text)
 }
 
 test "Undo and Redo don't bring the song that she emptied into the one that she opened" {
   set_time_limit(120s)
   tab = open_in_chromium()
   other = open_tab("/")
-  for line in ["C G D Em", "Am F"] { write_song(tab, line) }
+  for text in ["C G D Em", "Am F"] { write_song(tab, text) }
   for key in ["ctrl+a", "backspace"] { tab.press(key) }
   expect tab.value("Chords") == ""
   match each("Songs", "link", "other tab") {
     "Songs" => choose(tab, "C G D Em")
-    "link" => tab.visit(link_to(Song { line: "C G D Em" }))
+    "link" => tab.visit(link_to(Song { text: "C G D Em" }))
     else => choose(other, "C G D Em")
   }
 
@@ -94,8 +94,8 @@ fn open_by(opening: Opening, tab: BrowserTab) {
   match opening {
     :example => choose(tab, "Garage")
     :new_song => choose(tab, "New song")
-    :link => tab.visit(link_to(Song { line: "D A" }))
-    :twin => tab.visit(link_to(Song { line: tab.value("Chords"), setup: Setup { capo: 2 } }))
+    :link => tab.visit(link_to(Song { text: "D A" }))
+    :twin => tab.visit(link_to(Song { text: tab.value("Chords"), setup: Setup { capo: 2 } }))
   }
 }
 
@@ -164,7 +164,7 @@ test "the focus stays where it was when a link or another tab changes the song" 
   tab.focus(target)
   other.type("Chords", "D")
   expect tab.value("Chords") == "D" and tab.is_focused(target)
-  tab.visit(link_to(Song { line: "E" }))
+  tab.visit(link_to(Song { text: "E" }))
   expect tab.value("Chords") == "E" and tab.is_focused(target)
 }
 
