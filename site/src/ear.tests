@@ -3,7 +3,7 @@ import test_tabs { wait }
 import ./notes { Pitch }
 import ./pick { Strike }
 import ./setup { StringIndex }
-import ./speaker { Speaker }
+import ./speaker { Speaker, Timing }
 
 // Just under a second into the test, its clock jumps by `stall` seconds, as if the page had stood
 // still. If it has a `buffer`, the clock moves by that many seconds at a time, as a device's does.
@@ -19,9 +19,9 @@ pub Ear is Speaker {
   }
 
   fn buffer_seconds(self) -> F64 { @buffer }
-  fn pluck(self, _pitch: Pitch, _strike: Strike, _due: F64?) {}
-  fn damp(self, _string: StringIndex, _due: F64?) {}
-  fn withdraw(self, _due: F64?) {}
+  fn pluck(self, _pitch: Pitch, _strike: Strike, _timing: Timing) {}
+  fn damp(self, _string: StringIndex, _time: F64) {}
+  fn withdraw(self, _time: F64) {}
 }
 
 // The ear's clock catches up with the page's only at a frame, or at the end of a wait.

@@ -1,12 +1,8 @@
 // Plays the song in time.
 import ./playhead { Cue }
 import ./session
-import ./speaker { Speaker }
+import ./speaker { Speaker, lead }
 import ./strings
-
-// A wait can end late, so each cue is taken this many seconds early, and its sound is planned for
-// the very moment. The hand thus reaches each chord just before it's heard, as a real one does.
-pub const usual_lead = 0.05
 
 // A stroke that would be later than this is skipped.
 const grace = 0.01
@@ -26,21 +22,19 @@ pub fn toggle() {
 pub fn stop() {
   if not @is_playing { return }
   keep_time.stop()
-  Speaker.withdraw(none)
+  Speaker.withdraw(Speaker.now())
 }
 
 // She has chosen a step, so Play goes on from the start of that.
 pub fn carry_on() {
   if not @is_playing { return }
-  Speaker.withdraw(none)
-  strings.damp_changed_strings()
+  Speaker.withdraw(Speaker.now())
+  strings.damp_changed_strings(Speaker.now())
   keep_time()
 }
 
-// On slow output a wait can end a whole buffer late, and the device may take another before the
-// stroke has been made.
-fn lead() -> F64 { max(usual_lead, 2.0 * Speaker.buffer_seconds()) }
-
+// Each cue is taken early, and its sound is planned for the very moment. The hand thus reaches each
+// chord just before it's heard, as a real one does.
 action keep_time() {
   restart if running
 
@@ -63,7 +57,7 @@ action keep_time() {
 
 fn plan(cue: Cue) {
   session.follow(cue.place)
-  strings.damp_changed_strings(due: cue.time)
+  strings.damp_changed_strings(cue.time)
   if Speaker.now() <= cue.time + grace { strings.play_cue(cue) }
 }
 

@@ -17,7 +17,7 @@ fn open_at_120(text: Str, pattern: Pattern = :folk) -> BrowserTab {
 }
 
 fn since_start(due: F64) -> F64 {
-  start = Speaker.pluck.calls.filter_map(call => call.args.due)[0]
+  :planned(start) = Speaker.pluck.calls[0].args.timing else panic("Play plucks first")
   ((due - start) * 1000.0).round() / 1000.0
 }
 
@@ -25,7 +25,7 @@ fn since_start(due: F64) -> F64 {
 fn strokes() -> List<Text> {
   var played = List<Text>()
   for call in Speaker.pluck.calls {
-    due = call.args.due else continue
+    :planned(due) = call.args.timing else continue
     if call.args.strike.delay == 0.0 { played.push("{since_start(due)}") }
     played[played.size - 1] += " {notes.usual_name(call.args.pitch)}{notes.octave(call.args.pitch)}"
   }
@@ -94,7 +94,7 @@ test "a rest and an unknown name take their time in silence" {
   tab.press("p")
   listen(6.1s)
   expect strokes() == ["0 {c_down}", "0.5 {c_down}", "1 {c_down}", "1.5 {c_down}", "6 {g_down}"]
-  expect Speaker.damp.calls.map(call => since_start(call.args.due else 0.0)) == [2.0; 5]
+  expect Speaker.damp.calls.map(call => since_start(call.args.time)) == [2.0; 5]
 }
 
 test "Play visits Harbor's steps as Space does, and is back at 28" {
@@ -150,7 +150,7 @@ test "the tempo and pattern change as it plays, and her own strums sound" {
   listen(2.5s)
   expect strokes() == ["0 {c_down}", "0.5 {c_down}", "1.5 E4", "2 C3", "2.5 E3", "3 G3", "3.5 G2"]
 
-  expect Speaker.pluck.calls.count(call => call.args.due is none) == 5
+  expect Speaker.pluck.calls.count(call => call.args.timing is :by_hand) == 5
 }
 
 test "changing the text or the beats stops it, and so does opening or starting a song" {

@@ -6,25 +6,41 @@ import ./pick { Strike }
 import ./setup { StringIndex, string_count }
 import ./synth
 
+// A wait can end late, so sound is planned this many seconds before it's due.
+pub const usual_lead = 0.05
+
+// Her own strikes count their delay from now. Play's are planned, and count it from `due`.
+pub type Timing = by_hand | planned(due: F64)
+
+// Times are in seconds, by the clock that the sound follows. One that has passed is taken as now.
 pub port Speaker {
   // A browser allows sound only after a press, so call this at each one.
   wake()
 
-  // In seconds, by the clock that the sound follows.
   now() -> F64
 
-  // The device takes this much sound at a time, so that clock jumps by as much.
+  // The device takes this much sound at a time, so the clock jumps by as much.
   buffer_seconds() -> F64
 
-  // Her own strikes count their delay from now. Play's are planned, and count it from `due`.
-  pluck(pitch: Pitch, strike: Strike, due: F64?)
+  pluck(pitch: Pitch, strike: Strike, timing: Timing)
 
-  // Stops a string now or when it's due, along with any pluck of it that's to come after that.
-  damp(string: StringIndex, due: F64?)
+  // Stops a string at that time, along with any pluck of it that's to come after.
+  damp(string: StringIndex, time: F64)
 
-  // Drops the planned plucks that are to begin from now, or from `due`, and lets their strings ring
-  // on.
-  withdraw(due: F64?)
+  // Drops the planned plucks that are to begin from that time on, and lets their strings ring on.
+  withdraw(time: F64)
+}
+
+// How far ahead to plan. On slow output a wait can end a whole buffer late, and the device may take
+// another before the stroke has been made.
+pub fn lead() -> F64 { max(usual_lead, 2.0 * Speaker.buffer_seconds()) }
+
+// When a stroke begins, if the clock says `now`.
+pub fn Timing.start(self, now: F64) -> F64 {
+  match self {
+    :by_hand => now
+    :planned(due) => due
+  }
 }
 
 pub data WebSpeaker {}
@@ -33,9 +49,9 @@ pub WebSpeaker is Speaker {
   fn wake(self) { wake_output() }
   fn now(self) -> F64 { current_time() }
   fn buffer_seconds(self) -> F64 { output_buffer() }
-  fn pluck(self, pitch: Pitch, strike: Strike, due: F64?) { start_voice(pitch, strike, due) }
-  fn damp(self, string: StringIndex, due: F64?) { stop_voice(string, due) }
-  fn withdraw(self, due: F64?) { drop_planned(due) }
+  fn pluck(self, pitch: Pitch, strike: Strike, timing: Timing) { start_voice(pitch, strike, timing) }
+  fn damp(self, string: StringIndex, time: F64) { stop_voice(string, time) }
+  fn withdraw(self, time: F64) { drop_planned(time) }
 }
 
 data Output { context: AudioContext, body: AudioNode }
@@ -88,7 +104,7 @@ pub fn wait_until(time: F64) {
   }
 }
 
-fn start_voice(pitch: Pitch, strike: Strike, due: F64?) {
+fn start_voice(pitch: Pitch, strike: Strike, timing: Timing) {
   output = @opened else return
   context = output.context
   samples = synth.pluck(notes.hertz(pitch), strike.attack, Random.below(1_000_000))
@@ -96,14 +112,14 @@ fn start_voice(pitch: Pitch, strike: Strike, due: F64?) {
   buffer.copy_to_channel(samples, 0)
 
   now = context.current_time
-  start = max((due else now) + strike.delay, now)
+  start = max(timing.start(now) + strike.delay, now)
   var voice = @voices[strike.string] else Voice { damper: new_damper(output, strike.string) }
   source = AudioBufferSourceNode(context, buffer: buffer)
   volume = GainNode(context)
   source.connect(volume)
   volume.connect(voice.damper)
   source.start(start)
-  pluck = Pluck { source, volume, start, is_planned: due is not none }
+  pluck = Pluck { source, volume, start, is_planned: timing is :planned(_) }
   if pluck.is_planned {
     @planned = @planned.filter(other => other.start >= now) + [pluck]
   } else {
@@ -141,19 +157,18 @@ fn Pluck.cancel(self) {
   @volume.disconnect()
 }
 
-fn stop_voice(string: StringIndex, due: F64?) {
+fn stop_voice(string: StringIndex, asked: F64) {
   var voice = @voices[string].take() else return
-  now = current_time()
-  time = max(due else now, now)
+  time = max(asked, current_time())
 
   // A pluck that began during the fade would be heard in the next chord.
   voice.drop(pluck => pluck.start >= time)
   if voice.plucks.last() is some(latest) { fade_out(voice.damper, latest.source, time) }
 }
 
-fn drop_planned(due: F64?) {
+fn drop_planned(asked: F64) {
   now = current_time()
-  time = max(due else now, now)
+  time = max(asked, now)
   for pluck in @planned {
     if pluck.start >= time { pluck.cancel() }
   }

@@ -2,13 +2,12 @@
 import browser
 import ./neck
 import ./pick { Pick, Strike }
-import ./player
 import ./playhead { Cue }
 import ./session
 import ./setup { StringIndex, all_strings, string_count }
 import ./shiver { Ring }
 import ./song { Step }
-import ./speaker { Speaker }
+import ./speaker { Speaker, Timing }
 import ./synth { Direction }
 
 // In strings a second.
@@ -25,17 +24,16 @@ tested claim every string in all_strings {
   if @rings[string] is some(ring) { session.pitches[string] == ring.pitch }
 }
 
-// Only Play's strikes have a time when they're `due`.
-fn play(strikes: [Strike], due: F64? = none) {
+fn play(strikes: [Strike], timing: Timing) {
   claim never uses Speaker.pluck except [pluck]
   claim before pluck(step, _, _) { identical(session.step, some(step)) }
 
   Speaker.wake()
-  damp_changed_strings(due)
-  for strike in strikes { pluck(session.step else return, strike, due) }
+  damp_changed_strings(timing.start(Speaker.now()))
+  for strike in strikes { pluck(session.step else return, strike, timing) }
 }
 
-fn pluck(step: Step, strike: Strike, due: F64?) {
+fn pluck(step: Step, strike: Strike, timing: Timing) {
   claim before Speaker.pluck(pitch, struck, _) {
     step.pitches[struck.string] == pitch
       and step.shape is not none
@@ -43,21 +41,21 @@ fn pluck(step: Step, strike: Strike, due: F64?) {
   }
 
   pitch = step.pitches[strike.string] else return
-  Speaker.pluck(pitch, strike, due)
+  Speaker.pluck(pitch, strike, timing)
 
   // The shiver keeps up with the hand. On slow output it would otherwise never be seen, since the
   // string's next pluck is planned before this one is due.
-  ahead = if due is some(time) { min(time - Speaker.now(), player.usual_lead) } else { 0.0 }
-  wait = strike.delay + ahead
+  now = Speaker.now()
+  wait = strike.delay + min(timing.start(now) - now, speaker.usual_lead)
   @rings[strike.string] = Ring { pitch, force: strike.attack.force, age: -wait }
   @has_played = true
 }
 
 // A note rings on into the next chord only if the new shape has that same note on that string.
-pub fn damp_changed_strings(due: F64? = none) {
+pub fn damp_changed_strings(time: F64) {
   for string in all_strings {
     if @rings[string] is some(ring) and session.pitches[string] != ring.pitch {
-      Speaker.damp(string, due)
+      Speaker.damp(string, time)
       @rings[string] = none
     }
   }
@@ -66,7 +64,7 @@ pub fn damp_changed_strings(due: F64? = none) {
 task follow_the_hand {
   restart on session.pitches
 
-  damp_changed_strings()
+  damp_changed_strings(Speaker.now())
 }
 
 task age_rings {
@@ -85,7 +83,7 @@ task age_rings {
 
 // Strums the strings that the shape sounds, at a speed in strings a second.
 pub fn strum(direction: Direction, speed: F64 = usual_speed) {
-  play(pick.sweep(sounding_strings(), direction, speed))
+  play(pick.sweep(sounding_strings(), direction, speed), :by_hand)
 }
 
 fn sounding_strings() -> List<StringIndex> {
@@ -105,10 +103,10 @@ pub fn play_cue(cue: Cue) {
   // A strum is hurried if need be, so that it's over well before the next cue, and the next step.
   hurry = min(cue.seconds / 2.0 / (F64(string_count) / usual_speed), 1.0)
   for edit strike in strikes { strike.delay *= hurry }
-  play(strikes, due: cue.time)
+  play(strikes, :planned(cue.time))
 }
 
-pub fn tap(string: StringIndex) { play(pick.tap([string])) }
+pub fn tap(string: StringIndex) { play(pick.tap([string]), :by_hand) }
 
 pub fn press(event: PointerEvent) {
   if event.button != 0 { return }
@@ -125,11 +123,11 @@ pub fn drag(event: PointerEvent) {
 
   strikes = held.move_to(drawing_y(event), event.time_stamp)
   @picks[event.id] = held
-  play(strikes)
+  play(strikes, :by_hand)
 }
 
 pub fn lift(event: PointerEvent) {
-  if @picks.swap_remove(event.id) is some(held) { play(held.lift()) }
+  if @picks.swap_remove(event.id) is some(held) { play(held.lift(), :by_hand) }
 }
 
 pub fn cancel(event: PointerEvent) { _ = @picks.swap_remove(event.id) }
