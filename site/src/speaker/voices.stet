@@ -10,8 +10,8 @@ data Voice { plucks: List<Pluck> = [], damper: GainNode }
 
 var voices: [Voice?; string_count] = [none; string_count]
 
-// The planned plucks that may not have begun, even of a string that's due to be damped.
-var planned = List<Pluck>()
+// Voices that are due to be damped, but still have plucks to begin before then.
+var ending = List<Voice>()
 
 fn start_voice(pitch: Pitch, strike: Strike, timing: Timing) {
   output = @opened else return
@@ -29,10 +29,9 @@ fn start_voice(pitch: Pitch, strike: Strike, timing: Timing) {
   volume.connect(voice.damper)
   source.start(start)
   pluck = Pluck { source, volume, start, is_planned: timing is :planned(_) }
-  if pluck.is_planned {
-    @planned = @planned.filter(other => other.start >= now) + [pluck]
-  } else {
-    // A stroke of hers takes over from a slower one that it overtakes.
+
+  // A stroke of hers takes over from a slower one that it overtakes.
+  if not pluck.is_planned {
     voice.drop(other => not other.is_planned and other.start > start)
   }
 
@@ -53,6 +52,8 @@ fn Voice.hand_over(edit self, now: F64) {
   }
 }
 
+fn Voice.withdraw(edit self, time: F64) { @drop(pluck => pluck.is_planned and pluck.start >= time) }
+
 fn Voice.drop(edit self, is_dropped: fn(Pluck) -> Bool) {
   for pluck in @plucks {
     if is_dropped(pluck) { pluck.cancel() }
@@ -68,24 +69,23 @@ fn Pluck.cancel(self) {
 
 fn stop_voice(string: StringIndex, asked: F64) {
   var voice = @voices[string].take() else return
-  time = max(asked, current_time())
+  now = current_time()
+  time = max(asked, now)
 
   // A pluck that began during the fade would be heard in the next chord.
   voice.drop(pluck => pluck.start >= time)
   if voice.plucks.last() is some(latest) { fade_out(voice.damper, latest.source, time) }
+  @ending.push(voice)
+  @ending.retain(it => it.plucks.any(pluck => pluck.start >= now))
 }
 
 fn drop_planned(asked: F64) {
   now = current_time()
   time = max(asked, now)
-  for pluck in @planned {
-    if pluck.start >= time { pluck.cancel() }
-  }
-
-  @planned.retain(pluck => pluck.start < time)
+  for edit voice in @ending { voice.withdraw(time) }
   for edit sounding in @voices {
     if edit sounding is some(voice) {
-      voice.plucks.retain(pluck => not pluck.is_planned or pluck.start < time)
+      voice.withdraw(time)
       voice.hand_over(now)
     }
   }
