@@ -78,8 +78,9 @@ task follow_new_shapes {
   for cue in waiting { plan(cue) }
 }
 
-// Another tab can change these too.
-task stop_for_changes {
+// `session` stops Play when she edits or opens a song in this tab. This is for the other changes
+// that stop it: the beats, and another tab's text.
+task stop_for_other_changes {
   restart on session.text, session.rhythm.beats
 
   stop()

@@ -161,8 +161,22 @@ test "changing the text or the beats stops it, and so does opening or starting a
   tab.press_in("4 beats", "enter")
   expect tab.is_visible("Stop")
   same = Song { text: "C G", rhythm: Rhythm { tempo: 120 } }
-  match each("letter", "beats", "Campfire", "New song", "link", "tab's text", "tab's beats") {
+  match each(
+    "letter",
+    "same text",
+    "beats",
+    "Campfire",
+    "New song",
+    "link",
+    "tab's text",
+    "tab's beats",
+  ) {
     "letter" => tab.press_in("Chords", "m")
+    "same text" => {
+      tab.press_in("Chords", "ctrl+a")
+      tab.paste("Chords", "C G")
+      expect tab.value("Chords") == "C G"
+    }
     "beats" => tab.press_in("3 beats", "enter")
     "link" => tab.visit(link_to(same))
     "tab's text" => save_songbook(tab, `{"current":{"line":""}}`)

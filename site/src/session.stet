@@ -42,7 +42,7 @@ pub live shape = @step?.shape
 pub live pitches = all_strings.map(string => @step?.pitches[string])
 
 pub fn set_text(edited: Str) {
-  player.stop()
+  player.stop()  // Any edit stops it, even one that leaves the text as it was.
   @searched = @searched.updated(chart.read(edited).names(), @setup, @pins)
   @typed = edited
 
@@ -87,14 +87,12 @@ pub fn set_pin(name: Str, tab: Text?) {
   })
 }
 
-pub fn open(other: Song) {
-  player.stop()
-  @book.change(it => it.open(other))
-  go_to(0)
-}
+pub fn open(other: Song) { switch_song(it => it.open(other)) }
 
-pub fn start_new() {
-  player.stop()
-  @book.change(it => it.start_new())
+pub fn start_new() { switch_song(it => it.start_new()) }
+
+fn switch_song(change: pure fn(edit Songbook)) {
+  player.stop()  // Otherwise `go_to` would have it carry on in the other song.
+  @book.change(change)
   go_to(0)
 }
