@@ -1,4 +1,3 @@
-import page
 import widgets/toasts
 import ./caption { Caption }
 import ./cards { Cards }
@@ -12,6 +11,7 @@ import ./speaker { Speaker, WebSpeaker }
 import ./strings
 import ./toolbar { Toolbar }
 import ./transport { Transport }
+import ./undo
 
 with Speaker = WebSpeaker {}
 
@@ -20,15 +20,6 @@ with Speaker = WebSpeaker {}
 claim never uses Speaker.pluck except [strings.play]
 
 view Page() {
-  // A field that's replaced for another song hands the focus on to the new one.
-  task keep_focus {
-    restart on session.edition
-
-    for id in ["chords", "tempo"] {
-      if page.exists("#{id}:focus") { Window.focus(id) }
-    }
-  }
-
   <main class="dark" on.keydown={keys.press(event)}>
     <header class="row">
       <h1>"Strum " <em>"Any"</em> " Chord"</h1>
@@ -52,13 +43,18 @@ view Page() {
 }
 
 view ChordField() {
+  live field = undo.song_field("chords")
+
   <div class="field">
     <textarea
-      id="chords"
+      id={@field.id}
       aria-label="Chords"
-      key={session.edition}
+      key={@field.key}
       value={session.text}
-      on.input={session.set_text(value)}
+      on.input={
+        undo.note_typing(value)
+        session.set_text(value)
+      }
       on.keydown.escape={Window.focus("guitar")}
       placeholder="Type your chords here…"
       autocomplete="off"

@@ -7,21 +7,15 @@ import ./rhythm { Rhythm }
 import ./setup { Setup, all_strings }
 import ./song { Song, arrange }
 import ./songbook { Songbook }
+import ./undo
 
-live book = storage.slot("songbook", Songbook {}, on.outside_change: notice_rewrite())
+live book = storage.slot("songbook", Songbook {}, on.outside_change: undo.note_outside_change())
 var cursor = 0
 var searched = Catalog()
 
-// The text as she last left it in this tab, and how often another tab has written over hers.
-var typed: Text? = none
-var rewrites = 0
-
-// The browser keeps a field's Undo steps for as long as the field lasts, whatever is put in it. So
-// each field that shows part of the song has this in its key.
-pub live edition = (@book.value.openings, @rewrites)
-
 pub live song = @book.value.current
 pub live earlier_songs = @book.value.earlier
+pub live openings = @book.value.openings
 pub live setup = @song.setup
 pub live rhythm = @song.rhythm
 pub live pins = @song.pins
@@ -44,21 +38,11 @@ pub live pitches = all_strings.map(string => @step?.pitches[string])
 pub fn set_text(edited: Str) {
   player.stop()  // Any edit stops it, even one that leaves the text as it was.
   @searched = @searched.updated(chart.read(edited).names(), @setup, @pins)
-  @typed = edited
-
-  // The text mustn't go into a song that another tab has only just opened.
-  seen = @book.value.openings
-  @book.change(it => if it.openings == seen { it.current.text = edited })
+  seen = @openings
+  @book.change(it => it.set_text(edited, seen))
 
   // If the song has shrunk, the place mustn't jump ahead when it grows again.
   @cursor = @place
-}
-
-fn notice_rewrite() {
-  if @typed is some(typed) and typed != @text {
-    @typed = none
-    @rewrites += 1
-  }
 }
 
 pub fn go_to(at: Int) {

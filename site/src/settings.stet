@@ -7,6 +7,7 @@ import ./rhythm { Beats, Pattern, Rhythm, Tempo }
 import ./session
 import ./setup { Capo, OpenPitch, Reach, Setup, StringIndex, all_strings, string_count }
 import ./tunings { NamedTuning }
+import ./undo
 
 pub view Settings() {
   live now = session.setup
@@ -65,6 +66,7 @@ const beat_counts: [Beats; 2] = [3, 4]
 view RhythmSettings() {
   var refusals = 0
   live now = session.rhythm
+  live tempo_field = undo.song_field("tempo")
 
   fn set_tempo(typed: Str) {
     if typed.to_int() is some(number) and Tempo.of(number) is some(tempo) {
@@ -81,13 +83,13 @@ view RhythmSettings() {
     <div class="group">
       <h3>"Tempo"</h3>
       <input
-        id="tempo"
+        id={@tempo_field.id}
         class="tempo"
         type="number"
         aria-label="Tempo"
         min="40"
         max="240"
-        key={(session.edition, @refusals)}
+        key={(@tempo_field.key, @refusals)}
         value="{@now.tempo}"
         on.change={set_tempo(value)}
         on.keydown.enter={Window.focus("guitar")}

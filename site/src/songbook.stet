@@ -63,6 +63,12 @@ spec fn is_own_work(song: Song) -> Bool {
 
 spec fn Songbook.has(self, song: Song) -> Bool { @current == song or @earlier.has(song) }
 
+// `seen` is the count of openings that her tab knew of. Her edit mustn't go into a song that
+// another tab has opened since.
+pub fn Songbook.set_text(edit self, text: Str, seen: Int) {
+  if @openings == seen { @current.text = text }
+}
+
 pub fn Songbook.open(edit self, song: Song) {
   // Opening a song never costs someone one that they wrote.
   claim @current == song

@@ -1,5 +1,4 @@
 // Undo and Redo are the browser's own, so these run in Chromium.
-import json
 import test_tabs { BrowserTab, css, open_tab }
 import ./browsing { choose, link_to, save_songbook, saved_songbook }
 import ./setup { Setup }
