@@ -1,9 +1,11 @@
 import json
 import test_tabs { BrowserTab, css, open_tab, wait }
 import ./browsing { open_by_typing, save_songbook }
+import ./ear { Ear, heard, listen }
 import ./samples { harbor }
 import ./song { Song }
 import ./songbook { Songbook }
+import ./speaker { Speaker }
 
 with test_tabs
 
@@ -13,6 +15,25 @@ test "the guitar holds the first chord that's typed" {
   tab.type("Chords", "F#m D")
   expect tab.texts(css(".note")) == ["F♯", "C♯", "F♯", "A", "C♯", "F♯"]
   expect tab.name_of(css(".strings")) == "A guitar, holding 2 4 4 2 2 2"
+}
+
+test "README.md's first song goes as it says" with Speaker = Ear {} {
+  tab = open_by_typing("Am F C G")
+  tab.set_frame_rate(1)
+  expect cards(tab) == ["Am: x 0 2 2 1 0", "F: x x 3 2 1 1", "C: x 3 2 0 1 0", "G: 3 2 0 0 0 3"]
+  for key in ["down", "space", "down"] { tab.press(key) }
+  expect heard() == "A2 E3 A3 C4 E4 F3 A3 C4 F4"
+
+  // A bar at 90 lasts two and two thirds of a second.
+  tab.press("p")
+  listen(1s)
+  for chord in ["F", "C", "G", "Am", "F"] {
+    expect tab.texts(css("h2")) == [chord]
+    listen(2660ms)
+  }
+
+  tab.press("p")
+  expect tab.is_visible("Play")
 }
 
 // Frets 1 to 4 are at 176, 239, 298 and 353, and the strings are 34 apart from 90.

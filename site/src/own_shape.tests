@@ -129,3 +129,9 @@ test "a shape that breaks several rules gets the sentence for just one" {
   )
   expect answer(name, text, setup: Setup { reach: 2, allows_barres: false }) == sentence
 }
+
+test "the well-known shapes that README.md says can't be typed are refused" {
+  (name, text) = each(("F", "1x3211"), ("E13", "x76779"))
+  expect answer(name, text) == "Four fingers can’t hold all of those frets."
+  expect answer("C5", "x35xxx") == "A shape has to sound at least 3 strings."
+}
